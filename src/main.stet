@@ -1,0 +1,31 @@
+// event-bus --listen HOST:PORT
+//
+// A game event broker that lets mods amend or cancel an event in a declared order. README.md
+// describes the protocol.
+
+import cli
+import net
+import tasks
+import server/listener
+import ./broker { Bus }
+import ./talk
+
+data Options is cli.Cli {
+  listen: net.Address,  // where the game and its mods connect
+}
+
+// The exit code is 2 for a bad option, and 1 for any other failure.
+fn main() {
+  Options { listen: address } = cli.read<Options>("event-bus")
+  with Bus = broker.new() {
+    has_listened = listener.serve(
+      address.host,
+      address.port,
+      talk.options,
+      port => Console.line("listening on {address.line_with_port(port)}"),
+      connection => talk.handle_connection(edit connection),
+      talk.send_goodbye,
+    )
+    if not has_listened { tasks.quit(1) }
+  }
+}
