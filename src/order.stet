@@ -1,0 +1,121 @@
+// Puts a topic's editors in an order that honors their declarations.
+import ./name { Name }
+
+// An editor's declaration: it has to run before some mods, and after others.
+pub data Editor { name: Name, before: Set<Name>, after: Set<Name> }
+
+// Editors of which each must precede the next, and the last must precede the first.
+pub data Circle { editors: List<Frozen<Editor>> }
+
+// The last case orders two editors around a third mod, whether or not it's there. Without it, a
+// circle through an absent mod would be accepted, and that mod would be refused when it came.
+pub fn must_precede(first: Editor, second: Editor) -> Bool {
+  first.before.has(second.name)
+    or second.after.has(first.name)
+    or first.before.has_any(second.after)
+}
+
+// No editor must precede one that's ahead of it, or itself.
+pub spec fn is_honored(editors: [Frozen<Editor>]) -> Bool {
+  every j in 0..editors.size {
+    every i in 0..=j { not must_precede(editors[j].value, editors[i].value) }
+  }
+}
+
+spec fn is_circle(editors: [Frozen<Editor>]) -> Bool {
+  editors.size > 0
+    and must_precede(editors[editors.size - 1].value, editors[0].value)
+    and every i in 1..editors.size { must_precede(editors[i - 1].value, editors[i].value) }
+}
+
+spec fn none_must_precede(later: [Frozen<Editor>], earlier: [Frozen<Editor>]) -> Bool {
+  every one in later {
+    every other in earlier { not must_precede(one.value, other.value) }
+  }
+}
+
+// A topic's editors, in the order that they run.
+pub type Lineup { pub readonly editors: List<Frozen<Editor>> = [] }
+  claim is_honored(@editors)
+
+pub fn Lineup.new() -> Lineup { Lineup {} }
+
+pub fn Lineup.names(self) -> List<Name> { @editors.map(editor => editor.name) }
+
+// Adds an editor, or replaces its declaration. The order doesn't depend on who declared first.
+pub fn Lineup.declare(edit self, editor: Editor) fails Circle {
+  claim if succeeds { is_permutation(@editors, (old self).editors_with(editor)) }
+  claim if fails { identical(self, old self) }
+
+  // A refusal names a real circle, among the editors that the topic would have had.
+  claim if fails Circle(circle) {
+    is_circle(circle.editors)
+      and every one in circle.editors { @editors_with(editor).count_of(one) > 0 }
+  }
+
+  @editors = arrange(@editors_with(editor))
+}
+
+// Returns the editors in order of name, with `editor` in place of any that has its name.
+fn Lineup.editors_with(self, editor: Editor) -> List<Frozen<Editor>> {
+  claim is_permutation(
+    result,
+    @editors.filter(other => other.name != editor.name) + [Frozen.of(editor)],
+  )
+
+  var editors = @editors.filter(other => other.name != editor.name)
+  editors.push(Frozen.of(editor))
+  editors.sort_by(other => other.name[..])
+  editors
+}
+
+// The others keep their order, so a mod that crashes doesn't reshuffle the rest.
+pub fn Lineup.withdraw(edit self, mod: Name) {
+  claim identical(@editors, (old @editors).filter(editor => editor.name != mod))
+
+  @editors.retain(editor => editor.name != mod)
+}
+
+// What a mod's author counts on, said without `must_precede`.
+pub proof fn each_mod_runs_where_it_asked(lineup: Lineup, mine: Size, theirs: Size) {
+  require mine < lineup.editors.size and theirs < lineup.editors.size
+  claim if lineup.editors[mine].before.has(lineup.names()[theirs]) { mine < theirs }
+  claim if lineup.editors[mine].after.has(lineup.names()[theirs]) { theirs < mine }
+}
+
+// Takes the editors in turn, and places each one after first placing those that must precede it.
+fn arrange(editors: [Frozen<Editor>]) -> List<Frozen<Editor>> fails Circle {
+  claim if succeeds { is_honored(result) and is_permutation(result, editors) }
+  claim if fails Circle(circle) {
+    is_circle(circle.editors) and every one in circle.editors { editors.count_of(one) > 0 }
+  }
+
+  // This is a depth-first search, in which each editor on `path` is waiting for the next.
+  var placed = List<Frozen<Editor>>(), path = List<Frozen<Editor>>(), unvisited = copy editors
+  loop {
+    invariant is_permutation(placed + path + unvisited, editors)
+    invariant is_honored(placed)
+    invariant none_must_precede(path, placed) and none_must_precede(unvisited, placed)
+    invariant every i in 1..path.size { must_precede(path[i].value, path[i - 1].value) }
+
+    if path.is_empty() {
+      if unvisited.is_empty() { return placed }
+      path.push(unvisited.remove(0))
+    }
+
+    editor = path[path.size - 1]
+    if path.find_where(other => must_precede(other.value, editor.value)) is some(start) {
+      prove every one in path { editors.count_of(one) > 0 } by {
+        permutation_count_of(placed + path + unvisited, editors, one)
+      }
+
+      fail Circle { editors: path[start..].reversed() }
+    }
+
+    if unvisited.find_where(other => must_precede(other.value, editor.value)) is some(at) {
+      path.push(unvisited.remove(at))
+    } else {
+      placed.push(path.remove(path.size - 1))
+    }
+  }
+}

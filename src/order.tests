@@ -1,0 +1,83 @@
+fn editor(name: Name, before: [Name] = [], after: [Name] = []) -> Editor {
+  Editor { name, before: Set.of(before), after: Set.of(after) }
+}
+
+fn order_of(editors: [Editor]) -> List<Name> {
+  var lineup = Lineup()
+  for one in editors { lineup.declare(one) }
+  lineup.names()
+}
+
+fn circle_in(editors: [Editor]) -> List<Name> {
+  _ = order_of(editors) catch circle { return circle.editors.map(one => one.name) }
+  []
+}
+
+expect order_of([editor("c"), editor("a"), editor("b")]) == ["a", "b", "c"]
+expect order_of([editor("a", after: ["c"]), editor("b"), editor("c")]) == ["c", "a", "b"]
+expect order_of([editor("a"), editor("b", before: ["a", "absent"])]) == ["b", "a"]
+expect order_of([editor("a", after: ["absent"]), editor("b", before: ["absent"])]) == ["b", "a"]
+
+expect circle_in([editor("a", before: ["a"])]) == ["a"]
+expect circle_in([editor("a", before: ["absent"], after: ["absent"])]) == ["a"]
+
+expect circle_in([
+  editor("a", before: ["b"]),
+  editor("b", before: ["c"]),
+  editor("c", before: ["a"]),
+]) == ["b", "c", "a"]
+
+test "a circle leaves out editors that only wait for it" {
+  editors = [editor("a", after: ["b"]), editor("b", after: ["c"]), editor("c", after: ["b"])]
+  expect circle_in(editors) == ["c", "b"]
+}
+
+type Mod = a | b | c | d | e
+type Few = List<Mod> where it.size <= 2
+type Step = declare(mod: Mod, before: Few, after: Few) | withdraw(Mod)
+
+// Each pair of names that a declaration puts in order, whether or not they're both editors.
+fn declared_pairs(editors: [Editor]) -> List<(Name, Name)> {
+  editors.flat_map(one => {
+    one.before.map(later => (one.name, later)) + one.after.map(earlier => (earlier, one.name))
+  })
+}
+
+// Drops the pairs that nothing leads to, over and over. Only a circle keeps any alive.
+fn has_circle(editors: [Editor]) -> Bool {
+  var pairs = declared_pairs(editors)
+  for _ in Mod.all {
+    pairs = pairs.filter(pair => pairs.any(other => other.1 == pair.0))
+  }
+
+  not pairs.is_empty()
+}
+
+test "a lineup honors every declaration, and refuses just the circular ones" (steps: List<Step>) {
+  var lineup = Lineup(), model = List<Editor>()
+  for step in steps {
+    match step {
+      :declare(mod, before, after) => {
+        new = editor(mod.name, before.map(one => one.name), after.map(one => one.name))
+        wanted = model.filter(one => one.name != mod.name) + [new]
+        if has_circle(wanted) {
+          expect lineup.declare(new) fails Circle { .. }
+        } else {
+          lineup.declare(new)
+          model = wanted
+          expect lineup.names() == order_of(model.reversed())
+        }
+      }
+      :withdraw(mod) => {
+        lineup.withdraw(mod.name)
+        model.retain(one => one.name != mod.name)
+      }
+    }
+
+    names = lineup.names()
+    expect names.sorted() == model.map(one => one.name).sorted()
+    for (earlier, later) in declared_pairs(model) {
+      if names.find(earlier) is some(i) and names.find(later) is some(j) { expect i < j }
+    }
+  }
+}
