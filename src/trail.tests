@@ -1,0 +1,54 @@
+fn fields(text: Str) -> Fields { json.decode<Fields>(text) }
+
+test "a trail says who changed, added and removed each field" {
+  var trail = Trail(fields(`{"damage":10,"sound":"clang"}`))
+  trail.amend("fire", fields(`{"damage":15,"element":null}`), [])
+  trail.amend("stealth", Map(), ["sound"])
+
+  expect trail.fields == fields(`{"damage":15,"element":null}`)
+  expect trail.changes.map(change => json.encode(change)) == [
+    `{"editor":"fire","field":"damage","from":10,"to":15}`,
+    `{"editor":"fire","field":"element","to":null}`,
+    `{"editor":"stealth","field":"sound","from":"clang"}`,
+  ]
+}
+
+test "writing what's already there isn't a change, however it's spelled" {
+  var trail = Trail(fields(`{"damage":10.0,"at":{"x":1,"y":2}}`))
+  trail.amend("echo", fields(`{"damage":10,"at":{"y":2,"x":1}}`), ["absent"])
+  expect trail.changes.is_empty()
+  expect trail.fields == trail.original
+}
+
+test "large ids that a float can't tell apart are different" {
+  var trail = Trail(fields(`{"target":9007199254740992}`))
+  trail.amend("aim", fields(`{"target":9007199254740993}`), [])
+  expect trail.changes.size == 1
+}
+
+type Stat = damage | price | speed
+type Level = Int where 0 <= it <= 2
+data Edit { set: List<(Stat, Level)>, remove: List<Stat> }
+
+test "the fields are what editors asked for, and the trail replays to them" (edits: List<Edit>) {
+  var wanted = fields(`{"damage":1}`)
+  var trail = Trail(wanted)
+  for one in edits {
+    set: Fields = Map.of(one.set, ((stat, level)) => (stat.name, json.encode_raw(level)))
+    trail.amend("mod", set, one.remove.map(stat => stat.name))
+    for field, value in set { wanted[field] = value }
+    for stat in one.remove { wanted.swap_remove(stat.name) }
+  }
+
+  var replay = copy trail.original
+  for change in trail.changes {
+    expect replay.get(change.field) == change.from and change.from != change.to
+    if change.to is some(value) {
+      replay[change.field] = value
+    } else {
+      replay.swap_remove(change.field)
+    }
+  }
+
+  expect trail.fields == wanted and replay == wanted
+}
