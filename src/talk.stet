@@ -5,7 +5,11 @@ import shared_state
 import server/listener
 import ./broker { Bus }
 import ./name { Name }
-import ./protocol { Goodbye, GoodbyeReason, Message, max_line_size }
+import ./outbox
+import ./protocol { Goodbye, GoodbyeReason, Message, Request, max_line_size }
+
+const batch_size = 64 << 10
+const max_unread_input = 16 << 20
 
 pub const options: listener.Options = listener.Options {
   read_timeout: 60s,
@@ -32,16 +36,43 @@ pub fn handle_connection(edit connection: listener.Connection) {
 fn converse(edit connection: listener.Connection) -> Goodbye {
   connection.mark_idle()
   :hello(hello) = protocol.parse_request(connection.read_line(max_line_size))
-  if not shared_state.change(Bus, (bus, _) => bus.join(hello.name)) {
+    else return Goodbye { reason: :bad_request, detail: "the first message must be hello" }
+  if not shared_state.change(Bus, (bus, tx) => bus.join(edit tx, hello.name)) {
     return Goodbye { reason: :name_taken }
   }
 
-  _session = Session { mod: hello.name }
-  connection.send(Message.ok.line())
+  session = Session { mod: hello.name }
   connection.idle_timeout = forever  // An observer may only listen.
-  connection.mark_idle()
-  _ = protocol.parse_request(connection.read_line(max_line_size))
-  Goodbye { reason: :bad_request, detail: "hello was already sent" }
+  loop {
+    if not send_batch(edit connection, session.mod) { return Goodbye { reason: :too_slow } }
+
+    connection.mark_idle()
+    line = connection.read_line_or(
+      max_line_size,
+      outbox.notify_for(session.mod),
+      () => shared_state.read(Bus, bus => bus.outboxes.has_news(session.mod)),
+    ) else continue
+
+    handle_request(session.mod, protocol.parse_request(line))
+  }
+}
+
+// Sends the front of a mod's outbox. Returns false if the mod has been cut off.
+fn send_batch(edit connection: listener.Connection, mod: Name) -> Bool {
+  // One request is read per batch. So once requests pile up, a batch is one line, or an editor
+  // could be sent turns faster than its answers are read.
+  size = if connection.buffered_size() > batch_size { 1 } else { batch_size }
+  batch = shared_state.change(Bus, (bus, _) => bus.outboxes.take_batch(mod, size)) else return false
+
+  // A mod may be blocked writing to us, so a plain send could leave each waiting for the other.
+  connection.send_while_reading(batch, max_unread_input)
+  true
+}
+
+fn handle_request(mod: Name, request: Request) {
+  shared_state.change(Bus, (bus, tx) => bus.handle(edit tx, mod, request)) catch refusal {
+    shared_state.change(Bus, (bus, tx) => bus.tell(edit tx, mod, :refused(refusal)))
+  }
 }
 
 pub fn send_goodbye(socket: net.Conn, end: listener.EndReason) {
