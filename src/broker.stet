@@ -1,10 +1,14 @@
 // The state that all connections share. A change runs on a draft, so one that fails or panics
 // leaves the broker as it was.
 import shared_state { SharedState, Table, Tx, Visitor }
+import ./event { Event }
 import ./name { Name }
 import ./order { Editor, Lineup }
 import ./outbox { Outboxes }
-import ./protocol { Message, Refusal, Request, Subscribe, Subscribed, Subscription }
+import ./passage { Answer, Passage }
+import ./protocol {
+  Message, Outcome, Publish, Published, Refusal, Request, Subscribe, Subscribed, Subscription,
+}
 
 pub shared port Bus = SharedState<Broker>
 
@@ -12,6 +16,8 @@ pub type Broker {
   pub outboxes: Outboxes = Outboxes(),
   mods: Table<Name, Mod> = Table(),
   topics: Table<Name, Topic> = Table(),
+  open_events: Table<Int, Event> = Table(),  // those that are waiting for an editor
+  last_event: Int = 0,
 }
 
 // A mod that is connected.
@@ -24,6 +30,7 @@ fn Broker.visit_tables(edit self, edit visitor: Visitor) {
   @outboxes.visit_tables(edit visitor)
   @mods.visit(edit visitor)
   @topics.visit(edit visitor)
+  @open_events.visit(edit visitor)
 }
 
 pub fn new() -> SharedState<Broker> { shared_state.new(Broker {}, Broker.visit_tables) }
@@ -53,6 +60,10 @@ pub fn Broker.handle(edit self, edit tx: Tx, mod: Name, request: Request) fails 
       @tell(edit tx, mod, :ok)
       @unsubscribe(mod, subscription)
     }
+    :publish(publish) => @publish(edit tx, mod, publish)
+    :pass(pass) => @answer(edit tx, mod, pass.event, :pass)
+    :amend(amend) => @answer(edit tx, mod, amend.event, :amend(amend.set, amend.remove))
+    :cancel(cancel) => @answer(edit tx, mod, cancel.event, :cancel(cancel.reason))
   }
 }
 
@@ -89,4 +100,54 @@ fn Broker.unsubscribe(edit self, mod: Name, subscription: Subscription) {
   if topic.observers.is_empty() and topic.lineup.editors.is_empty() {
     @topics.remove(subscription.topic)
   }
+}
+
+fn Broker.publish(edit self, edit tx: Tx, mod: Name, request: Publish) {
+  lineup = @topics.get(request.topic)?.lineup else Lineup()
+  passage =
+    Passage(lineup, request.fields, Duration.from_ms(request.deadline_ms), Clock.monotonic())
+
+  @last_event += 1
+  id = @last_event
+  @open_events.put(id, Event { id, topic: request.topic, publisher: mod, passage })
+  @tell(edit tx, mod, :published(Published { event: id }))
+  @pass_on(edit tx, id)
+}
+
+fn Broker.answer(edit self, edit tx: Tx, mod: Name, id: Int, answer: Answer) {
+  was_published = 1 <= id <= @last_event
+  edit event = @open_events.get_to_edit(id)
+    else fail Refusal { reason: if was_published { :too_late } else { :not_your_turn } }
+  event.passage.answer(mod, answer, Clock.monotonic()) catch error {
+    fail Refusal {
+      reason: match error {
+        :too_late => :too_late
+        :not_your_turn => :not_your_turn
+      },
+    }
+  }
+
+  @tell(edit tx, mod, :ok)
+  @pass_on(edit tx, id)
+}
+
+// Sends an event to the editor whose turn has just begun, or settles it if there's none.
+fn Broker.pass_on(edit self, edit tx: Tx, id: Int) {
+  event = @open_events.at(id)
+  editor = event.passage.current_editor() else return @settle(edit tx, event.outcome())
+  @tell(edit tx, editor, :turn(event.turn()))
+}
+
+fn Broker.settle(edit self, edit tx: Tx, outcome: Outcome) {
+  @open_events.remove(outcome.event)
+  @announce(edit tx, outcome.topic, [outcome.publisher], :outcome(outcome))
+}
+
+// Sends one copy of a message to each mod that observes the topic or is among `others`.
+fn Broker.announce(edit self, edit tx: Tx, topic: Name, others: [Name], message: Message) {
+  var receivers = Set.of(others)
+  if @topics.get(topic) is some(found) { receivers.add_all(found.observers) }
+
+  line = Frozen.of(message.line())
+  for mod in receivers { @outboxes.send(edit tx, mod, line) }
 }

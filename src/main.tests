@@ -3,9 +3,13 @@
 import json
 import tasks
 import server/scenarios { checkpoint, close, send_sigterm, wait, write_bytes }
+import ./protocol { Message, Outcome }
 
 const ok = `{"type":"ok"}`
 const observe_hits = `{"type":"subscribe","topic":"hit","role":"observer"}`
+const publish_hit = `{"type":"publish","topic":"hit","fields":{"damage":10},"deadline_ms":5000}`
+const published = `{"type":"published","event":1}`
+const pass = `{"type":"pass","event":1}`
 
 fn with_server(scenario: fn()) {
   scenarios.run(main, settings: ["--listen", "127.0.0.1:8090"], scenario)
@@ -35,6 +39,45 @@ fn subscribed(editors: List<Text>) -> Text {
 }
 
 fn refused(reason: Str) -> Text { `{"type":"refused","reason":"` + reason + `"}` }
+
+fn join_editor(mod: Str, declaration: Str = "") {
+  join(mod)
+  expect send(mod, edit_hits(declaration)) is [reply] and reply.contains("subscribed")
+}
+
+fn join_observer(mod: Str) {
+  join(mod)
+  expect send(mod, observe_hits) is [reply] and reply.contains("subscribed")
+}
+
+// Has the mod "game" publish event 1, a hit for 10 that each editor has 5 s to answer.
+fn start_hit() {
+  join("game")
+  expect send("game", publish_hit) == [published]
+}
+
+fn set_damage(damage: Int) -> Text {
+  `{"type":"amend","event":1,"set":{"damage":` + "{damage}" + `}}`
+}
+
+fn turn(damage: Int) -> Text {
+  `{"type":"turn","event":1,"topic":"hit","publisher":"game","fields":{"damage":`
+    + "{damage}"
+    + `},"deadline_ms":5000}`
+}
+
+fn only_outcome(lines: [Text]) -> Outcome {
+  expect lines.size == 1
+  :outcome(outcome) = json.decode<Message>(lines[0]) else panic("that isn't an outcome")
+  outcome
+}
+
+// Returns the fields and the turns of the outcome that a mod has been sent.
+fn result_seen_by(mod: Str) -> Text {
+  outcome = only_outcome(receive(mod))
+  turns = outcome.turns.map(past => "{past.editor} {past.verdict.name}").join(", ")
+  "{json.encode(outcome.fields)} {turns}"
+}
 
 test "a name is held until its connection ends" with scenarios {
   with_server(() => {
@@ -134,5 +177,92 @@ test "a declaration that would have no effect is a bad request" with scenarios {
     )
 
     expect send("armor", line) is [reply] and reply.contains("bad_request")
+  })
+}
+
+test "a hit goes through its editors in order, and every observer sees who changed it"
+    with scenarios {
+  with_server(() => {
+    join_editor("armor", `,"after":["sword"]`)
+    join_editor("sword")
+    for mod in ["hud", "log"] { join_observer(mod) }
+    start_hit()
+
+    expect send("armor", set_damage(0)) == [refused("not_your_turn")]
+    expect send("hud", set_damage(0)) == [refused("not_your_turn")]
+    expect send("sword", set_damage(20)) == [turn(10), ok]
+    expect send("armor", set_damage(15)) == [turn(20), ok]
+
+    outcome = [
+      `{"type":"outcome","event":1,"topic":"hit","publisher":"game",`,
+      `"original":{"damage":10},"fields":{"damage":15},"trail":[`,
+      `{"editor":"sword","field":"damage","from":10,"to":20},`,
+      `{"editor":"armor","field":"damage","from":20,"to":15}],`,
+      `"turns":[{"editor":"sword","verdict":"amended"},{"editor":"armor","verdict":"amended"}]}`,
+    ].join("")
+    for mod in ["hud", "log", "game"] { expect receive(mod) == [outcome] }
+    expect send("sword", set_damage(99)) == [refused("too_late")]
+  })
+}
+
+test "a canceled event skips later editors, and observers see who canceled it" with scenarios {
+  with_server(() => {
+    for mod in ["armor", "parry", "sword"] { join_editor(mod) }
+    join_observer("hud")
+    start_hit()
+    _ = send("armor", set_damage(5))
+    expect send("parry", `{"type":"cancel","event":1,"reason":"blocked"}`) == [turn(5), ok]
+
+    outcome = only_outcome(receive("hud"))
+    expect outcome.canceled?.editor == "parry" and outcome.canceled?.reason == "blocked"
+    expect outcome.trail.map(change => change.editor) == ["armor"]
+    expect receive("sword").is_empty()
+  })
+}
+
+test "an event with no editors settles at once, and reaches only its own topic" with scenarios {
+  with_server(() => {
+    join_observer("game")
+    join("shop")
+    _ = send("shop", observe_hits.replace("hit", "price"))
+    lines = send("game", publish_hit)
+    expect lines[0] == published and only_outcome(lines[1..]).trail.is_empty()
+    expect receive("shop").is_empty()
+  })
+}
+
+test "an event keeps the order that stood when it was published" with scenarios {
+  with_server(() => {
+    for mod in ["armor", "sword"] { join_editor(mod) }
+    start_hit()
+    join_editor("fire")
+    expect send("sword", edit_hits(`,"before":["armor"]`))
+      == [subscribed(["sword", "armor", "fire"])]
+    for mod in ["armor", "sword"] { expect send(mod, pass) == [turn(10), ok] }
+    expect result_seen_by("game") == `{"damage":10} armor passed, sword passed`
+  })
+}
+
+test "values keep their digits, and can't break a line" with scenarios {
+  with_server(() => {
+    join("game")
+    lines = send("game", publish_hit.replace("10", "[\r1.0,\r9007199254740993, null]"))
+    expect lines[1].contains(`"fields":{"damage":[1.0,9007199254740993,null]}`)
+  })
+}
+
+test "a request that is ambiguous or out of range is a bad request" with scenarios {
+  with_server(() => {
+    join("game")
+    line = each(
+      publish_hit.replace("5000", "0"),
+      publish_hit.replace("5000", "60001"),
+      publish_hit.replace("damage", ""),
+      publish_hit.replace("10", `10,"damage":11`),
+      publish_hit.replace("10", "[".repeat(31) + "]".repeat(31)),
+      `{"type":"amend","event":1,"set":{"damage":1},"remove":["damage"]}`,
+    )
+
+    expect send("game", line) is [reply] and reply.contains("bad_request")
   })
 }

@@ -1,15 +1,27 @@
 // What goes over the wire: one JSON object per line, whose "type" says which message it is.
 import json { Json }
 import ./name { Name }
+import ./passage { Cancellation, Verdict }
+import ./trail { Change, FieldName, Fields }
 
 pub const max_line_size = 64 << 10
+const max_depth = 32
 
 // What a mod sends.
-pub type Request = hello(Hello) | subscribe(Subscribe) | unsubscribe(Subscription)
+pub type Request =
+  | hello(Hello)
+  | subscribe(Subscribe)
+  | unsubscribe(Subscription)
+  | publish(Publish)
+  | pass(Pass)
+  | amend(Amend)
+  | cancel(Cancel)
+
 pub Request is Json { tag = :member("type") }
 
 pub type Role = editor | observer
 pub type Declared = List<Name> where it.size <= 64, "can't name more than 64 mods"
+pub type DeadlineMs = Int where 1 <= it <= 60_000
 
 pub data Hello { name: Name }
 pub data Subscription { topic: Name, role: Role }
@@ -17,14 +29,44 @@ pub data Subscription { topic: Name, role: Role }
 pub data Subscribe { topic: Name, role: Role, before: Declared = [], after: Declared = [] }
   where role == :editor or before.size + after.size == 0, "only an editor can declare an order"
 
+pub data Publish { topic: Name, fields: Fields, deadline_ms: DeadlineMs = 100 }
+pub data Pass { event: Int }
+pub data Cancel { event: Int, reason: Text? }
+
+pub data Amend { event: Int, set: Fields = Map(), remove: List<FieldName> = [] }
+  where remove.all(field => not set.has(field)), "can't both set and remove a field"
+
 // What the broker sends.
-pub type Message = ok | subscribed(Subscribed) | refused(Refusal) | goodbye(Goodbye)
+pub type Message =
+  | ok
+  | subscribed(Subscribed)
+  | published(Published)
+  | refused(Refusal)
+  | turn(Turn)
+  | outcome(Outcome)
+  | goodbye(Goodbye)
+
 pub Message is Json { tag = :member("type") }
 
 pub data Subscribed { topic: Name, editors: List<Name> }
+pub data Published { event: Int }
+pub data Turn { event: Int, topic: Name, publisher: Name, fields: Fields, deadline_ms: Int }
+
+pub data Outcome {
+  event: Int,
+  topic: Name,
+  publisher: Name,
+  canceled: Cancellation?,
+  original: Fields,
+  fields: Fields,
+  trail: List<Change>,
+  turns: List<PastTurn>,
+}
+
+pub data PastTurn { editor: Name, verdict: Verdict }
 
 pub data Refusal { reason: RefusalReason, circle: List<Name>? = none }
-pub type RefusalReason = already_named | circular
+pub type RefusalReason = already_named | circular | not_your_turn | too_late
 
 pub data Goodbye { reason: GoodbyeReason, detail: Text? = none }
 
@@ -38,6 +80,11 @@ pub type GoodbyeReason =
   | shutting_down
 
 // An unknown member is an error, or a mod that misspelled one would never find out.
-pub fn parse_request(line: [u8]) -> Request { json.decode_strict<Request>(line) }
+pub fn parse_request(line: [u8]) -> Request {
+  // Values are passed on as they're written, so drop their whitespace first. Some readers end a
+  // line at a carriage return, and one inside a value would let a mod forge a message to them.
+  compact = json.parse_with(line, json.Options { max_depth }).json()
+  json.decode_strict<Request>(compact)
+}
 
 pub fn Message.line(self) -> Text { json.encode(self) + "\n" }
