@@ -1,6 +1,7 @@
 // The state that all connections share. A change runs on a draft, so one that fails or panics
 // leaves the broker as it was.
-import shared_state { SharedState, Table, Tx, Visitor }
+import shared_state { PriorityQueue, SharedState, Table, Tx, Visitor }
+import tasks
 import ./event { Event }
 import ./name { Name }
 import ./order { Editor, Lineup }
@@ -10,6 +11,9 @@ import ./protocol {
   Message, Outcome, Publish, Published, Refusal, Request, Subscribe, Subscribed, Subscription,
 }
 
+// Wakes when `next_deadline` has become earlier.
+pub const deadline_moved_up: tasks.Notify = tasks.Notify.new()
+
 pub shared port Bus = SharedState<Broker>
 
 pub type Broker {
@@ -18,6 +22,9 @@ pub type Broker {
   topics: Table<Name, Topic> = Table(),
   open_events: Table<Int, Event> = Table(),  // those that are waiting for an editor
   last_event: Int = 0,
+
+  // Each turn's deadline, with its event. One that was met stays until it reaches the front.
+  deadlines: PriorityQueue<(MonotonicTime, Int)> = PriorityQueue(),
 }
 
 // A mod that is connected.
@@ -31,6 +38,7 @@ fn Broker.visit_tables(edit self, edit visitor: Visitor) {
   @mods.visit(edit visitor)
   @topics.visit(edit visitor)
   @open_events.visit(edit visitor)
+  @deadlines.visit(edit visitor)
 }
 
 pub fn new() -> SharedState<Broker> { shared_state.new(Broker {}, Broker.visit_tables) }
@@ -44,11 +52,12 @@ pub fn Broker.join(edit self, edit tx: Tx, mod: Name) -> Bool {
   true
 }
 
-pub fn Broker.leave(edit self, mod: Name) {
+pub fn Broker.leave(edit self, edit tx: Tx, mod: Name) {
   subscriptions = (@mods.get(mod) else return).subscriptions.keys()
   for subscription in subscriptions { @unsubscribe(mod, subscription) }
   @mods.remove(mod)
   @outboxes.close(mod)
+  @withdraw(edit tx, mod, _ => true)
 }
 
 // Carries out a request, and queues its reply ahead of any other message that it causes.
@@ -59,6 +68,9 @@ pub fn Broker.handle(edit self, edit tx: Tx, mod: Name, request: Request) fails 
     :unsubscribe(subscription) => {
       @tell(edit tx, mod, :ok)
       @unsubscribe(mod, subscription)
+      if subscription.role == :editor {
+        @withdraw(edit tx, mod, event => event.topic == subscription.topic)
+      }
     }
     :publish(publish) => @publish(edit tx, mod, publish)
     :pass(pass) => @answer(edit tx, mod, pass.event, :pass)
@@ -102,6 +114,18 @@ fn Broker.unsubscribe(edit self, mod: Name, subscription: Subscription) {
   }
 }
 
+// Gives up an editor's turns at the open events that match.
+fn Broker.withdraw(edit self, edit tx: Tx, mod: Name, matches: fn(Event) -> Bool) {
+  ids = @open_events.keys_where(
+    (_, event) => matches(event) and event.passage.editors.value.has(mod)
+  )
+  for id in ids.sorted() {
+    if @open_events.at_to_edit(id).passage.withdraw(mod, Clock.monotonic()) {
+      @pass_on(edit tx, id)
+    }
+  }
+}
+
 fn Broker.publish(edit self, edit tx: Tx, mod: Name, request: Publish) {
   lineup = @topics.get(request.topic)?.lineup else Lineup()
   passage =
@@ -135,7 +159,29 @@ fn Broker.answer(edit self, edit tx: Tx, mod: Name, id: Int, answer: Answer) {
 fn Broker.pass_on(edit self, edit tx: Tx, id: Int) {
   event = @open_events.at(id)
   editor = event.passage.current_editor() else return @settle(edit tx, event.outcome())
+  deadline = event.passage.deadline
   @tell(edit tx, editor, :turn(event.turn()))
+
+  if deadline < @next_deadline() { tx.wake_all(deadline_moved_up) }
+  @deadlines.push((deadline, id))
+}
+
+// When `expire_turn` next has to be called.
+pub fn Broker.next_deadline(self) -> MonotonicTime {
+  (deadline, _) = @deadlines.first() else return MonotonicTime.distant_future()
+  deadline
+}
+
+// Ends the turn that is most overdue, if any is. It ends just one so that other tasks get to run.
+pub fn Broker.expire_turn(edit self, edit tx: Tx) {
+  while @deadlines.first() is some((deadline, id)) {
+    if @open_events.get(id)?.passage.deadline == deadline {
+      if @open_events.at_to_edit(id).passage.expire(Clock.monotonic()) { @pass_on(edit tx, id) }
+      return
+    }
+
+    _ = @deadlines.pop()
+  }
 }
 
 fn Broker.settle(edit self, edit tx: Tx, outcome: Outcome) {

@@ -266,3 +266,75 @@ test "a request that is ambiguous or out of range is a bad request" with scenari
     expect send("game", line) is [reply] and reply.contains("bad_request")
   })
 }
+
+test "a late editor is skipped at its deadline, and its changes are ignored" with scenarios {
+  with_server(() => {
+    for mod in ["armor", "sword"] { join_editor(mod) }
+    start_hit()
+    wait(4500ms)
+    expect receive("sword").is_empty()
+    wait(500ms)
+    expect receive("sword") == [turn(10)]
+
+    expect send("armor", set_damage(0)) == [turn(10), refused("too_late")]
+    expect send("sword", set_damage(20)) == [ok]
+    expect result_seen_by("game") == `{"damage":20} armor late, sword amended`
+  })
+}
+
+test "a short deadline isn't held up by an earlier event's long one" with scenarios {
+  with_server(() => {
+    join_editor("armor")
+    start_hit()
+    _ = send("game", publish_hit.replace("5000", "500"))
+    wait(500ms)
+    expect only_outcome(receive("game")).event == 2
+    wait(5s)
+    expect only_outcome(receive("game")).event == 1
+  })
+}
+
+test "an answer that races its deadline counts just if the editor is told so" with scenarios {
+  with_server(() => {
+    join_editor("armor")
+    start_hit()
+    wait(each(4899ms, 4900ms, 4901ms))
+    replies = simulate(only: [], () => send("armor", set_damage(5)))
+    wait(1s)
+    if replies == [turn(10), ok] {
+      expect result_seen_by("game") == `{"damage":5} armor amended`
+    } else {
+      expect replies == [turn(10), refused("too_late")]
+      expect result_seen_by("game") == `{"damage":10} armor late`
+    }
+  })
+}
+
+test "an editor that leaves loses its turn at once, even if it comes back" with scenarios {
+  with_server(() => {
+    for mod in ["armor", "fire", "sword"] { join_editor(mod) }
+    start_hit()
+    expect send("fire", `{"type":"unsubscribe","topic":"hit","role":"editor"}`) == [ok]
+    _ = send("fire", edit_hits())
+
+    // Neither of these is the subscription that gave sword its turn.
+    _ = send("sword", `{"type":"unsubscribe","topic":"hit","role":"observer"}`)
+    _ = send("sword", `{"type":"unsubscribe","topic":"price","role":"editor"}`)
+
+    close("armor")
+    wait(100ms)
+    expect send("sword", pass) == [turn(10), ok]
+    expect result_seen_by("game") == `{"damage":10} armor left, fire left, sword passed`
+  })
+}
+
+test "an event outlives its publisher" with scenarios {
+  with_server(() => {
+    join_editor("armor")
+    join_observer("hud")
+    start_hit()
+    close("game")
+    wait(5s)
+    expect result_seen_by("hud") == `{"damage":10} armor late`
+  })
+}

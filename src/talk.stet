@@ -21,7 +21,9 @@ pub const options: listener.Options = listener.Options {
 // However a connection ends, its Session is dropped, and so the mod leaves.
 unique type Session { mod: Name } cleanup leave(mod)
 
-fn leave(mod: Name) { shared_state.change(Bus, (bus, _) => bus.leave(mod)) }
+fn leave(mod: Name) {
+  shared_state.change(Bus, (bus, tx) => bus.leave(edit tx, mod))
+}
 
 pub fn handle_connection(edit connection: listener.Connection) {
   // A bad line closes the connection, since the client may be speaking some other protocol.
