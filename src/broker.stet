@@ -2,13 +2,15 @@
 // leaves the broker as it was.
 import shared_state { PriorityQueue, SharedState, Table, Tx, Visitor }
 import tasks
+import ./conflicts { Tally }
 import ./event { Event }
 import ./name { Name }
 import ./order { Editor, Lineup }
 import ./outbox { Outboxes }
 import ./passage { Answer, Passage }
 import ./protocol {
-  Message, Outcome, Publish, Published, Refusal, Request, Subscribe, Subscribed, Subscription,
+  Message, Outcome, Publish, Published, Refusal, Report, Request, Subscribe, Subscribed,
+  Subscription,
 }
 
 // Wakes when `next_deadline` has become earlier.
@@ -22,6 +24,7 @@ pub type Broker {
   topics: Table<Name, Topic> = Table(),
   open_events: Table<Int, Event> = Table(),  // those that are waiting for an editor
   last_event: Int = 0,
+  tally: Tally = Tally(),
 
   // Each turn's deadline, with its event. One that was met stays until it reaches the front.
   deadlines: PriorityQueue<(MonotonicTime, Int)> = PriorityQueue(),
@@ -38,6 +41,7 @@ fn Broker.visit_tables(edit self, edit visitor: Visitor) {
   @mods.visit(edit visitor)
   @topics.visit(edit visitor)
   @open_events.visit(edit visitor)
+  @tally.visit_tables(edit visitor)
   @deadlines.visit(edit visitor)
 }
 
@@ -76,6 +80,7 @@ pub fn Broker.handle(edit self, edit tx: Tx, mod: Name, request: Request) fails 
     :pass(pass) => @answer(edit tx, mod, pass.event, :pass)
     :amend(amend) => @answer(edit tx, mod, amend.event, :amend(amend.set, amend.remove))
     :cancel(cancel) => @answer(edit tx, mod, cancel.event, :cancel(cancel.reason))
+    :report => @tell(edit tx, mod, :report(Report { conflicts: @tally.report() }))
   }
 }
 
@@ -187,6 +192,17 @@ pub fn Broker.expire_turn(edit self, edit tx: Tx) {
 fn Broker.settle(edit self, edit tx: Tx, outcome: Outcome) {
   @open_events.remove(outcome.event)
   @announce(edit tx, outcome.topic, [outcome.publisher], :outcome(outcome))
+
+  // None of a canceled event's changes take effect, so nobody has lost out to another editor.
+  if outcome.canceled is not none { return }
+  for conflict in @tally.record(outcome.topic, outcome.trail) {
+    @announce(
+      edit tx,
+      outcome.topic,
+      [conflict.overwriter, conflict.overwritten],
+      :conflict(conflict),
+    )
+  }
 }
 
 // Sends one copy of a message to each mod that observes the topic or is among `others`.

@@ -338,3 +338,35 @@ test "an event outlives its publisher" with scenarios {
     expect result_seen_by("hud") == `{"damage":10} armor late`
   })
 }
+
+test "mods that keep overwriting are reported to each other, to observers and on request"
+    with scenarios {
+  with_server(() => {
+    for mod in ["armor", "sword", "ward"] { join_editor(mod) }
+    join_observer("hud")
+    join("game")
+
+    // The second event is canceled, so it's the fourth that makes three.
+    for id in 1..=4 {
+      expect send("hud", `{"type":"report"}`).last() == `{"type":"report","conflicts":[]}`
+      _ = send("game", publish_hit)
+      verdict = pass.replace("pass", if id == 2 { "cancel" } else { "pass" })
+      for (mod, answer) in [
+        ("armor", set_damage(5)),
+        ("sword", set_damage(20)),
+        ("ward", verdict),
+      ] {
+        expect send(mod, answer.replace(`"event":1`, "\"event\":{id}")).has(ok)
+      }
+    }
+
+    members =
+      `"topic":"hit","overwriter":"sword","overwritten":"armor","events":3,"fields":["damage"]`
+    for mod in ["armor", "sword", "hud"] {
+      expect receive(mod).last() == `{"type":"conflict",` + members + `}`
+    }
+
+    expect send("ward", `{"type":"report"}`)
+      == [`{"type":"report","conflicts":[{` + members + `}]}`]
+  })
+}

@@ -1,5 +1,6 @@
 // What goes over the wire: one JSON object per line, whose "type" says which message it is.
 import json { Json }
+import ./conflicts { Conflict }
 import ./name { Name }
 import ./passage { Cancellation, Verdict }
 import ./trail { Change, FieldName, Fields }
@@ -16,6 +17,7 @@ pub type Request =
   | pass(Pass)
   | amend(Amend)
   | cancel(Cancel)
+  | report
 
 pub Request is Json { tag = :member("type") }
 
@@ -41,15 +43,18 @@ pub type Message =
   | ok
   | subscribed(Subscribed)
   | published(Published)
+  | report(Report)
   | refused(Refusal)
   | turn(Turn)
   | outcome(Outcome)
+  | conflict(Conflict)
   | goodbye(Goodbye)
 
 pub Message is Json { tag = :member("type") }
 
 pub data Subscribed { topic: Name, editors: List<Name> }
 pub data Published { event: Int }
+pub data Report { conflicts: List<Conflict> }
 pub data Turn { event: Int, topic: Name, publisher: Name, fields: Fields, deadline_ms: Int }
 
 pub data Outcome {
