@@ -12,6 +12,15 @@ import ./protocol {
   Message, Outcome, Publish, Published, Refusal, Report, Request, Subscribe, Subscribed,
   Subscription,
 }
+import ./trail { Trail }
+
+const max_subscriptions = 1024  // for each mod
+const max_open_events = 1024    // for each publisher
+const max_editors = 256         // for each topic
+const max_fields = 256
+const max_event_size = 64 << 10
+const max_changes = 4096
+const max_trail_size = 1 << 20
 
 // Wakes when `next_deadline` has become earlier.
 pub const deadline_moved_up: tasks.Notify = tasks.Notify.new()
@@ -23,6 +32,7 @@ pub type Broker {
   mods: Table<Name, Mod> = Table(),
   topics: Table<Name, Topic> = Table(),
   open_events: Table<Int, Event> = Table(),  // those that are waiting for an editor
+  open_counts: Table<Name, Int> = Table(),   // by publisher, connected or not
   last_event: Int = 0,
   tally: Tally = Tally(),
 
@@ -64,7 +74,8 @@ pub fn Broker.leave(edit self, edit tx: Tx, mod: Name) {
   @withdraw(edit tx, mod, _ => true)
 }
 
-// Carries out a request, and queues its reply ahead of any other message that it causes.
+// Carries out a request, and queues its reply ahead of any other message that it causes. A
+// refusal relies on the draft being dropped to undo what came before it.
 pub fn Broker.handle(edit self, edit tx: Tx, mod: Name, request: Request) fails Refusal {
   match request {
     :hello(_) => fail Refusal { reason: :already_named }
@@ -89,7 +100,10 @@ pub fn Broker.tell(edit self, edit tx: Tx, mod: Name, message: Message) {
 }
 
 fn Broker.subscribe(edit self, edit tx: Tx, mod: Name, request: Subscribe) {
-  @mods.at_to_edit(mod).subscriptions.add(Subscription { topic: request.topic, role: request.role })
+  edit subscriptions = @mods.at_to_edit(mod).subscriptions
+  subscriptions.add(Subscription { topic: request.topic, role: request.role })
+  if subscriptions.size > max_subscriptions { fail Refusal { reason: :too_many_subscriptions } }
+
   edit topic = @topics.get_or_insert(request.topic, Topic {})
   match request.role {
     :observer => topic.observers.add(mod)
@@ -102,6 +116,7 @@ fn Broker.subscribe(edit self, edit tx: Tx, mod: Name, request: Subscribe) {
   }
 
   editors = topic.lineup.names()
+  if editors.size > max_editors { fail Refusal { reason: :too_many_editors } }
   @tell(edit tx, mod, :subscribed(Subscribed { topic: request.topic, editors }))
 }
 
@@ -135,6 +150,11 @@ fn Broker.publish(edit self, edit tx: Tx, mod: Name, request: Publish) {
   lineup = @topics.get(request.topic)?.lineup else Lineup()
   passage =
     Passage(lineup, request.fields, Duration.from_ms(request.deadline_ms), Clock.monotonic())
+  check_size(passage.trail)
+
+  edit open_count = @open_counts.get_or_insert(mod, 0)
+  if open_count >= max_open_events { fail Refusal { reason: :too_many_events } }
+  open_count += 1
 
   @last_event += 1
   id = @last_event
@@ -156,8 +176,19 @@ fn Broker.answer(edit self, edit tx: Tx, mod: Name, id: Int, answer: Answer) {
     }
   }
 
+  check_size(event.passage.trail)
   @tell(edit tx, mod, :ok)
   @pass_on(edit tx, id)
+}
+
+fn check_size(trail: Trail) {
+  if trail.fields.size > max_fields or trail.size_of_fields() > max_event_size {
+    fail Refusal { reason: :event_too_large }
+  }
+
+  if trail.changes.size > max_changes or trail.size_of_changes() > max_trail_size {
+    fail Refusal { reason: :trail_too_long }
+  }
 }
 
 // Sends an event to the editor whose turn has just begun, or settles it if there's none.
@@ -191,6 +222,9 @@ pub fn Broker.expire_turn(edit self, edit tx: Tx) {
 
 fn Broker.settle(edit self, edit tx: Tx, outcome: Outcome) {
   @open_events.remove(outcome.event)
+  @open_counts.at_to_edit(outcome.publisher) -= 1
+  if @open_counts.at(outcome.publisher) == 0 { @open_counts.remove(outcome.publisher) }
+
   @announce(edit tx, outcome.topic, [outcome.publisher], :outcome(outcome))
 
   // None of a canceled event's changes take effect, so nobody has lost out to another editor.

@@ -38,6 +38,14 @@ pub data Cancel { event: Int, reason: Text? }
 pub data Amend { event: Int, set: Fields = Map(), remove: List<FieldName> = [] }
   where remove.all(field => not set.has(field)), "can't both set and remove a field"
 
+// The others are served even when memory is short, since they let the broker free some.
+pub fn Request.needs_memory(self) -> Bool {
+  match self {
+    :subscribe(_) | :publish(_) | :amend(_) | :report => true
+    :hello(_) | :unsubscribe(_) | :pass(_) | :cancel(_) => false
+  }
+}
+
 // What the broker sends.
 pub type Message =
   | ok
@@ -71,7 +79,18 @@ pub data Outcome {
 pub data PastTurn { editor: Name, verdict: Verdict }
 
 pub data Refusal { reason: RefusalReason, circle: List<Name>? = none }
-pub type RefusalReason = already_named | circular | not_your_turn | too_late
+
+pub type RefusalReason =
+  | already_named
+  | circular
+  | not_your_turn
+  | too_late
+  | event_too_large
+  | trail_too_long
+  | too_many_editors
+  | too_many_subscriptions
+  | too_many_events
+  | out_of_memory
 
 pub data Goodbye { reason: GoodbyeReason, detail: Text? = none }
 

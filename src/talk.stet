@@ -2,11 +2,12 @@
 import json
 import net
 import shared_state
+import server/config
 import server/listener
 import ./broker { Bus }
 import ./name { Name }
 import ./outbox
-import ./protocol { Goodbye, GoodbyeReason, Message, Request, max_line_size }
+import ./protocol { Goodbye, GoodbyeReason, Message, Refusal, Request, max_line_size }
 
 const batch_size = 64 << 10
 const max_unread_input = 16 << 20
@@ -72,9 +73,17 @@ fn send_batch(edit connection: listener.Connection, mod: Name) -> Bool {
 }
 
 fn handle_request(mod: Name, request: Request) {
-  shared_state.change(Bus, (bus, tx) => bus.handle(edit tx, mod, request)) catch refusal {
-    shared_state.change(Bus, (bus, tx) => bus.tell(edit tx, mod, :refused(refusal)))
+  if request.needs_memory() and not config.has_memory_for_growth() {
+    return refuse(mod, Refusal { reason: :out_of_memory })
   }
+
+  shared_state.change(Bus, (bus, tx) => bus.handle(edit tx, mod, request)) catch refusal {
+    refuse(mod, refusal)
+  }
+}
+
+fn refuse(mod: Name, refusal: Refusal) {
+  shared_state.change(Bus, (bus, tx) => bus.tell(edit tx, mod, :refused(refusal)))
 }
 
 pub fn send_goodbye(socket: net.Conn, end: listener.EndReason) {

@@ -27,6 +27,14 @@ pub fn Trail.new(original: Fields) -> Trail {
   Trail { original, changes: [], fields: original }
 }
 
+// The bytes of JSON in the fields' values.
+pub fn Trail.size_of_fields(self) -> Int { @fields.map((_, value) => value.text().size).sum() }
+
+// The bytes of JSON in the values that the changes went from and to.
+pub fn Trail.size_of_changes(self) -> Int {
+  @changes.sum(change => (change.from?.text().size else 0) + (change.to?.text().size else 0))
+}
+
 // Sets some fields, and then removes others.
 pub fn Trail.amend(edit self, editor: Name, set: Fields, remove: [FieldName]) {
   // History is never rewritten, and nobody else is blamed for what this editor did.
