@@ -370,3 +370,23 @@ test "mods that keep overwriting are reported to each other, to observers and on
       == [`{"type":"report","conflicts":[{` + members + `}]}`]
   })
 }
+
+test "when editors answer and leave at once, all observers get one outcome, the same"
+    with scenarios {
+  with_server(() => {
+    editors = ["armor", "fire", "sword"]
+    for mod in editors { join_editor(mod) }
+    join_observer("hud")
+    start_hit()
+    was_accepted = simulate(only: [], () => tasks.map_index(3, i => {
+      if i == 1 { close(editors[i]) }
+      i != 1 and send(editors[i], set_damage(i)).has(ok)
+    }))
+
+    wait(6s)
+    lines = receive("hud")
+    expect receive("game") == lines
+    wanted = if was_accepted[2] { "armor sword" } else { "armor" }
+    expect only_outcome(lines).trail.map(change => change.editor).join(" ") == wanted
+  })
+}
