@@ -1,0 +1,110 @@
+// Runs the built broker on real sockets, at the largest sizes that it allows.
+import exec
+import json
+import net
+import settings
+import tasks
+import server/listener
+
+// A client that does one thing at a time, so it doesn't read while it's blocked on a write.
+unique type Mod { socket: net.Conn, connection: listener.Connection }
+
+fn Mod.new(port: net.Port, name: Str) -> Mod {
+  socket = net.connect("127.0.0.1", port)
+  connection = listener.wrap_outgoing(socket.id(), 60s)
+  var mod = Mod { socket, connection }
+  mod.send(message("hello").put("name", name))
+  _ = mod.next("ok")
+  mod
+}
+
+fn message(kind: Str) -> json.Writer { json.object().put("type", kind) }
+
+fn Mod.send(edit self, take request: json.Writer) {
+  @connection.send(request.finish() + "\n")
+  @connection.flush()
+}
+
+// Skips to the next message of this kind.
+fn Mod.next(edit self, kind: Str) -> json.Doc {
+  loop {
+    received = json.parse(@connection.read_line(8 << 20))
+    if received.at("type").text() == kind { return received }
+    if received.at("reason").opt_text() is some(reason) { panic("the broker said {reason}") }
+  }
+}
+
+fn Mod.subscribe(edit self, topic: Str, role: Str, after: List<Text> = []) {
+  @send(message("subscribe").put("topic", topic).put("role", role).put("after", after))
+  _ = @next("subscribed")
+}
+
+fn Mod.publish(edit self, topic: Str, text: Str) {
+  @send(
+    message("publish").put("topic", topic).put("deadline_ms", 60_000).raw("fields", fields(text))
+  )
+}
+
+fn fields(text: Str) -> Text { json.object().put("text", text).finish() }
+
+fn Mod.append_to_next_event(edit self, suffix: Str) {
+  turn = @next("turn")
+  text = turn.at("fields").at("text").text() + suffix
+  @send(message("amend").put("event", turn.at("event").int()).raw("set", fields(text)))
+}
+
+fn Mod.check_next_outcome(edit self, text: Str) {
+  if @next("outcome").at("fields").at("text").text() != text { panic("an outcome is wrong") }
+}
+
+// Each editor follows the 64 whose names come next, so they have to run in reverse.
+fn run_longest_line_of_editors(port: net.Port) {
+  var editors = List<Mod>(), game = Mod(port, "game"), wanted = ""
+  for i in 0..256 {
+    editors.push(Mod(port, "mod-{i.zero_pad(3)}"))
+    editors[i].subscribe(
+      "hit",
+      "editor",
+      List.filled_by(64, gap => "mod-{(i + gap + 1).zero_pad(3)}"),
+    )
+  }
+
+  game.publish("hit", "")
+  for i in reverse 0..256 {
+    editors[i].append_to_next_event(" {i}")
+    wanted.add(" {i}")
+  }
+
+  game.check_next_outcome(wanted)
+}
+
+// As many of the largest events as can be open, while one observer reads nothing.
+fn run_largest_burst(port: net.Port) {
+  text = "x".repeat(65_400)
+  var mods: List<Mod> = [Mod(port, "shop"), Mod(port, "haggler"), Mod(port, "hud")]
+  var stuck = Mod(port, "stuck")
+  stuck.subscribe("price", "observer")
+  mods[1].subscribe("price", "editor")
+  mods[2].subscribe("price", "observer")
+
+  for _ in 0..1024 { mods[0].publish("price", text) }
+  tasks.each(edit mods, (i, mod) => {
+    for _ in 0..1024 {
+      if i == 1 { mod.append_to_next_event("!") } else { mod.check_next_outcome(text + "!") }
+    }
+  })
+}
+
+fn main() {
+  program = Env.get("PROGRAM") else panic("PROGRAM isn't set")
+  port = settings.port("PORT") else panic("PORT isn't set")
+  command = exec.any_program(program, ["--listen", "127.0.0.1:{port}"])
+  :started(server) = exec.start(command, exec.Start { output: :pipe, error: :inherit })
+    else panic("the server didn't start")
+  if Exec.stream(server, :output)?.next() is none { panic("the server didn't start") }
+
+  run_longest_line_of_editors(port)
+  run_largest_burst(port)
+
+  if exec.stop(server, :term, 10s) is not :exited(0) { panic("the server didn't stop cleanly") }
+}
