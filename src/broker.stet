@@ -25,10 +25,14 @@ const max_trail_size = 1 << 20
 // Wakes when `next_deadline` has become earlier.
 pub const deadline_moved_up: tasks.Notify = tasks.Notify.new()
 
+// Wakes when `departures` has gone up.
+pub const editor_left: tasks.Notify = tasks.Notify.new()
+
 pub shared port Bus = SharedState<Broker>
 
 pub type Broker {
   pub outboxes: Outboxes = Outboxes(),
+  pub readonly departures: Int = 0,  // how many times an editor has left a topic
   mods: Table<Name, Mod> = Table(),
   topics: Table<Name, Topic> = Table(),
   open_events: Table<Int, Event> = Table(),  // those that are waiting for an editor
@@ -40,8 +44,8 @@ pub type Broker {
   deadlines: PriorityQueue<(MonotonicTime, Int)> = PriorityQueue(),
 }
 
-// A mod that is connected.
-type Mod { subscriptions: Set<Subscription> = Set() }
+// A mod that is connected. Each subscription has the last event that was published before it began.
+type Mod { subscriptions: Map<Subscription, Int> = Map() }
 
 // A kind of event. It has a row only while it has subscribers.
 type Topic { lineup: Lineup = Lineup(), observers: Set<Name> = Set() }
@@ -66,12 +70,13 @@ pub fn Broker.join(edit self, edit tx: Tx, mod: Name) -> Bool {
   true
 }
 
+// This runs as a cleanup, which nothing retries, so it only removes rows. The events that were
+// waiting for the mod are left to `rescue`.
 pub fn Broker.leave(edit self, edit tx: Tx, mod: Name) {
   subscriptions = (@mods.get(mod) else return).subscriptions.keys()
-  for subscription in subscriptions { @unsubscribe(mod, subscription) }
+  for subscription in subscriptions { @unsubscribe(edit tx, mod, subscription) }
   @mods.remove(mod)
   @outboxes.close(mod)
-  @withdraw(edit tx, mod, _ => true)
 }
 
 // Carries out a request, and queues its reply ahead of any other message that it causes. A
@@ -82,10 +87,7 @@ pub fn Broker.handle(edit self, edit tx: Tx, mod: Name, request: Request) fails 
     :subscribe(subscribe) => @subscribe(edit tx, mod, subscribe)
     :unsubscribe(subscription) => {
       @tell(edit tx, mod, :ok)
-      @unsubscribe(mod, subscription)
-      if subscription.role == :editor {
-        @withdraw(edit tx, mod, event => event.topic == subscription.topic)
-      }
+      @unsubscribe(edit tx, mod, subscription)
     }
     :publish(publish) => @publish(edit tx, mod, publish)
     :pass(pass) => @answer(edit tx, mod, pass.event, :pass)
@@ -101,7 +103,10 @@ pub fn Broker.tell(edit self, edit tx: Tx, mod: Name, message: Message) {
 
 fn Broker.subscribe(edit self, edit tx: Tx, mod: Name, request: Subscribe) {
   edit subscriptions = @mods.at_to_edit(mod).subscriptions
-  subscriptions.add(Subscription { topic: request.topic, role: request.role })
+  _ = subscriptions.get_or_insert(
+    Subscription { topic: request.topic, role: request.role },
+    @last_event,
+  )
   if subscriptions.size > max_subscriptions { fail Refusal { reason: :too_many_subscriptions } }
 
   edit topic = @topics.get_or_insert(request.topic, Topic {})
@@ -120,13 +125,17 @@ fn Broker.subscribe(edit self, edit tx: Tx, mod: Name, request: Subscribe) {
   @tell(edit tx, mod, :subscribed(Subscribed { topic: request.topic, editors }))
 }
 
-fn Broker.unsubscribe(edit self, mod: Name, subscription: Subscription) {
-  if not @mods.at_to_edit(mod).subscriptions.swap_remove(subscription) { return }
+fn Broker.unsubscribe(edit self, edit tx: Tx, mod: Name, subscription: Subscription) {
+  if @mods.at_to_edit(mod).subscriptions.swap_remove(subscription) is none { return }
 
   edit topic = @topics.at_to_edit(subscription.topic)
   match subscription.role {
     :observer => topic.observers.swap_remove(mod)
-    :editor => topic.lineup.withdraw(mod)
+    :editor => {
+      topic.lineup.withdraw(mod)
+      @departures += 1
+      tx.wake_all(editor_left)
+    }
   }
 
   if topic.observers.is_empty() and topic.lineup.editors.is_empty() {
@@ -134,16 +143,10 @@ fn Broker.unsubscribe(edit self, mod: Name, subscription: Subscription) {
   }
 }
 
-// Gives up an editor's turns at the open events that match.
-fn Broker.withdraw(edit self, edit tx: Tx, mod: Name, matches: fn(Event) -> Bool) {
-  ids = @open_events.keys_where(
-    (_, event) => matches(event) and event.passage.editors.value.has(mod)
-  )
-  for id in ids.sorted() {
-    if @open_events.at_to_edit(id).passage.withdraw(mod, Clock.monotonic()) {
-      @pass_on(edit tx, id)
-    }
-  }
+// Whether a mod still has the editor's subscription that it had when an event was published.
+fn Broker.is_editor_of(self, mod: Name, event: Event) -> Bool {
+  subscription = Subscription { topic: event.topic, role: :editor }
+  @mods.get(mod)?.subscriptions.get(subscription) is some(since) and since < event.id
 }
 
 fn Broker.publish(edit self, edit tx: Tx, mod: Name, request: Publish) {
@@ -164,6 +167,10 @@ fn Broker.publish(edit self, edit tx: Tx, mod: Name, request: Publish) {
 }
 
 fn Broker.answer(edit self, edit tx: Tx, mod: Name, id: Int, answer: Answer) {
+  if @open_events.get(id) is some(open) and not @is_editor_of(mod, open) {
+    fail Refusal { reason: :not_your_turn }
+  }
+
   was_published = 1 <= id <= @last_event
   edit event = @open_events.get_to_edit(id)
     else fail Refusal { reason: if was_published { :too_late } else { :not_your_turn } }
@@ -193,6 +200,10 @@ fn check_size(trail: Trail) {
 
 // Sends an event to the editor whose turn has just begun, or settles it if there's none.
 fn Broker.pass_on(edit self, edit tx: Tx, id: Int) {
+  while @is_abandoned(@open_events.at(id)) {
+    @open_events.at_to_edit(id).passage.skip(Clock.monotonic())
+  }
+
   event = @open_events.at(id)
   editor = event.passage.current_editor() else return @settle(edit tx, event.outcome())
   deadline = event.passage.deadline
@@ -200,6 +211,20 @@ fn Broker.pass_on(edit self, edit tx: Tx, id: Int) {
 
   if deadline < @next_deadline() { tx.wake_all(deadline_moved_up) }
   @deadlines.push((deadline, id))
+}
+
+fn Broker.is_abandoned(self, event: Event) -> Bool {
+  event.passage.current_editor() is some(editor) and not @is_editor_of(editor, event)
+}
+
+// Returns the events that are waiting for an editor that has left, oldest first.
+pub fn Broker.abandoned_events(self) -> List<Int> {
+  @open_events.keys_where((_, event) => @is_abandoned(event)).sorted()
+}
+
+// Moves an event on, if it's still waiting for an editor that has left.
+pub fn Broker.rescue(edit self, edit tx: Tx, id: Int) {
+  if @open_events.get(id) is some(event) and @is_abandoned(event) { @pass_on(edit tx, id) }
 }
 
 // When `expire_turn` next has to be called.

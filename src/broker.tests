@@ -94,6 +94,18 @@ test "a trail holds 4096 changes, or 1 MiB" {
   expect send(mods[16], amend_first(filled(1, ""))) fails Refusal { reason: :trail_too_long, .. }
 }
 
+test "an editor that comes back before its event has moved on doesn't get its turn back" {
+  mods = join_editors(1)
+  join("game")
+  send("game", hit())
+  shared_state.change(Bus, (bus, tx) => bus.leave(edit tx, mods[0]))
+  _ = join_editors(1)
+  expect send(mods[0], amend_first(Map())) fails Refusal { reason: :not_your_turn, .. }
+
+  rescue_events()
+  expect receive("game") is [:published(_), :outcome(outcome)] and outcome.turns[0].verdict == :left
+}
+
 // The rest is a plain model of one topic, whose editors declare nothing and so run in order of
 // name.
 type Player = a | b | c
@@ -193,6 +205,7 @@ fn Model.step(edit self, step: Step) {
     }
     :reconnect(player) => {
       shared_state.change(Bus, (bus, tx) => bus.leave(edit tx, player.name))
+      rescue_events()
       join(player.name)
       for role in protocol.Role.all { @unsubscribe(player, role) }
       @sent.retain(sent => sent.0 != player)  // It misses what settled while it was away.
@@ -220,6 +233,12 @@ fn Model.step(edit self, step: Step) {
   }
 }
 
+fn rescue_events() {
+  for id in shared_state.read(Bus, bus => bus.abandoned_events()) {
+    shared_state.change(Bus, (bus, tx) => bus.rescue(edit tx, id))
+  }
+}
+
 // The model forgets an editor that has left, so this leaves those turns out.
 fn summarize(message: Message) -> Text? {
   if message is :turn(turn) { return "turn {turn.event} {turn.fields["damage"].text()}" }
@@ -239,6 +258,7 @@ test "every mod is sent just the turns and outcomes that the model says" (steps:
 
   for step in [Step.publish(:a), :publish(:b)] + steps {
     model.step(step)
+    rescue_events()
     for player in Player.all {
       wanted = model.sent.filter(sent => sent.0 == player).map(sent => sent.1)
       expect receive(player.name).filter_map(message => summarize(message)).sorted()
@@ -253,6 +273,7 @@ test "every mod is sent just the turns and outcomes that the model says" (steps:
     shared_state.change(Bus, (bus, tx) => bus.leave(edit tx, player.name))
   }
 
+  rescue_events()
   expect shared_state.read(
     Bus,
     bus => bus.topics.size() + bus.open_events.size() + bus.open_counts.size(),

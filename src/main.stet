@@ -7,9 +7,9 @@ import cli
 import net
 import tasks
 import server/listener
+import ./background
 import ./broker { Bus }
 import ./talk
-import ./timer
 
 data Options is cli.Cli {
   listen: net.Address,  // where the game and its mods connect
@@ -26,7 +26,7 @@ fn main() {
       port => Console.line("listening on {address.line_with_port(port)}"),
       connection => talk.handle_connection(edit connection),
       talk.send_goodbye,
-      background: timer.enforce_deadlines,
+      background: background.run,
     )
     if not has_listened { tasks.quit(1) }
   }

@@ -18,7 +18,6 @@ pub type Passage {
   pub readonly cancellation: Cancellation? = none,
   pub readonly turn_length: Duration,
   pub readonly deadline: MonotonicTime,  // when the current turn ends
-  departed: Set<Name> = Set(),
 }
 
 pub fn Passage.new(
@@ -94,32 +93,23 @@ pub fn Passage.expire(edit self, now: MonotonicTime) -> Bool {
   true
 }
 
-// Stops waiting for an editor that has gone. Returns whether that ended the current turn.
-pub fn Passage.withdraw(edit self, editor: Name, now: MonotonicTime) -> Bool {
-  claim result == ((old self).current_editor() == editor)
-  claim if result {
-    @has_moved_on_from(old self, now)
-  } else {
-    identical(self, Passage { ..old self, departed: @departed })
-  }
-
+// Ends the current turn because its editor has left.
+pub fn Passage.skip(edit self, now: MonotonicTime) {
+  require @current_editor() is not none
+  claim @has_moved_on_from(old self, now)
   claim identical(@trail, old @trail) and @cancellation == old @cancellation
 
-  @departed.add(editor)
-  if @current_editor() != editor { return false }
   @end_turn(:left, now)
-  true
 }
 
-// The turn has gone further along the same line, and whoever has it now gets the whole of its time.
+// The turn has gone to the next editor in the same line, which gets the whole of its time.
 pub spec fn Passage.has_moved_on_from(self, earlier: Passage, now: MonotonicTime) -> Bool {
   @editors == earlier.editors
-    and @verdicts.size > earlier.verdicts.size
+    and @verdicts.size == earlier.verdicts.size + 1
     and @deadline == now + earlier.turn_length
 }
 
 fn Passage.end_turn(edit self, verdict: Verdict, now: MonotonicTime) {
   @verdicts.push(verdict)
-  while @current_editor() is some(next) and @departed.has(next) { @verdicts.push(:left) }
   @deadline = now + @turn_length
 }

@@ -41,7 +41,6 @@ test "an answer at the deadline is late, before and after the turn expires" {
 
 test "a cancel is final" {
   var passage = hit()
-  expect not passage.withdraw("b", at(0s))
   passage.answer("a", :cancel("parried"), at(0s))
   expect passage.answer("c", :pass, at(0s)) fails :not_your_turn
   expect passage.cancellation == Cancellation { editor: "a", reason: "parried" }
@@ -50,8 +49,7 @@ test "a cancel is final" {
 
 test "editors that have gone are skipped" {
   var passage = hit()
-  expect not passage.withdraw("b", at(10ms))
-  expect passage.withdraw("a", at(20ms))
+  for _ in 0..2 { passage.skip(at(20ms)) }
   expect passage.verdicts == [:left, :left]
   expect passage.current_editor() == "c" and passage.deadline == at(120ms)
 }

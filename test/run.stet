@@ -76,6 +76,12 @@ fn run_longest_line_of_editors(port: net.Port) {
   }
 
   game.check_next_outcome(wanted)
+
+  // Every editor then crashes, while as many of the largest events as can be open wait for them.
+  text = "x".repeat(65_400)
+  for _ in 0..1024 { game.publish("hit", text) }
+  editors.clear()
+  for _ in 0..1024 { game.check_next_outcome(text) }
 }
 
 // As many of the largest events as can be open, while one observer reads nothing.
@@ -95,16 +101,24 @@ fn run_largest_burst(port: net.Port) {
   })
 }
 
-fn main() {
+fn run_broker<E>(memory: Setting, scenario: fn(net.Port) fails E) {
   program = Env.get("PROGRAM") else panic("PROGRAM isn't set")
   port = settings.port("PORT") else panic("PORT isn't set")
   command = exec.any_program(program, ["--listen", "127.0.0.1:{port}"])
-  :started(server) = exec.start(command, exec.Start { output: :pipe, error: :inherit })
-    else panic("the server didn't start")
+  limit = exec.EnvVar { name: "STET_MEMORY", value: memory }
+  :started(server) = exec.start(command, exec.Start {
+    output: :pipe,
+    error: :inherit,
+    settings: [limit],
+  }) else panic("the server didn't start")
+
   if Exec.stream(server, :output)?.next() is none { panic("the server didn't start") }
 
-  run_longest_line_of_editors(port)
-  run_largest_burst(port)
-
+  scenario(port)
   if exec.stop(server, :term, 10s) is not :exited(0) { panic("the server didn't stop cleanly") }
+}
+
+fn main() {
+  run_broker("1G", run_longest_line_of_editors)
+  run_broker("1G", run_largest_burst)
 }
