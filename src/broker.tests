@@ -10,7 +10,7 @@ fn join(mod: Name) {
 
 fn receive(mod: Name) -> List<Message> {
   batch = shared_state.change(Bus, (bus, _) => bus.outboxes.take_batch(mod, 1 << 30))
-  (batch else panic("the mod was cut off")).lines().map(line => json.decode<Message>(line))
+  batch.lines().map(line => json.decode<Message>(line))
 }
 
 fn send(mod: Name, request: Request) {

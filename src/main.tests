@@ -298,7 +298,7 @@ test "an answer that races its deadline counts just if the editor is told so" wi
   with_server(() => {
     join_editor("armor")
     start_hit()
-    wait(each(4899ms, 4900ms, 4901ms))
+    wait(4890ms + 1ms * each(0..=10))  // Publishing took a little over 100 ms.
     replies = simulate(only: [], () => send("armor", set_damage(5)))
     wait(1s)
     if replies == [turn(10), ok] {
@@ -388,5 +388,30 @@ test "when editors answer and leave at once, all observers get one outcome, the 
     expect receive("game") == lines
     wanted = if was_accepted[2] { "armor sword" } else { "armor" }
     expect only_outcome(lines).trail.map(change => change.editor).join(" ") == wanted
+  })
+}
+
+test "the requests before a bad line get their replies, in order" with scenarios {
+  with_server(() => {
+    lines = send("hud", [hello("hud"), observe_hits, pass, "nonsense", pass].join("\n"))
+    expect lines.size == 4 and lines[..3] == [ok, subscribed([]), refused("not_your_turn")]
+    expect lines[3].contains("bad_request")
+  })
+}
+
+test "an observer that stops reading delays no other mod, and can't prevent a shutdown"
+    with scenarios {
+  with_server(() => {
+    join_observer("stuck")
+    join("game")
+    large_hit = publish_hit.replace("10", json.quote("x".repeat(20_000)))
+    for id in 1..=4 {
+      expect only_outcome(send("game", large_hit)[1..]).event == id
+    }
+
+    since = checkpoint()
+    send_sigterm()
+    expect since.exit_codes() == [0]
+    expect checkpoint().at - since.at <= 6000
   })
 }

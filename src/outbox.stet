@@ -1,4 +1,4 @@
-// What each connected mod has yet to be sent. Only a mod's own task writes to its socket, so a slow
+// What each connected mod has yet to be sent. Only a mod's own writer uses its socket, so a slow
 // reader delays nobody else.
 import shared_state { Queue, Table, Tx, Visitor }
 import tasks
@@ -10,6 +10,7 @@ const max_backlog = 16 << 20
 const max_lag = 5s
 
 const line_added = tasks.Notify.new()
+pub const mod_cut_off: tasks.Notify = tasks.Notify.new()
 
 // Wakes when there's something new in a mod's outbox.
 pub fn notify_for(mod: Name) -> tasks.Notify { line_added.derive_from_text(mod) }
@@ -38,27 +39,26 @@ pub fn Outboxes.close(edit self, mod: Name) { @by_mod.remove(mod) }
 // Does nothing if the mod isn't connected.
 pub fn Outboxes.send(edit self, edit tx: Tx, mod: Name, line: Frozen<Text>) {
   edit outbox = @by_mod.get_to_edit(mod) else return
+  if outbox.is_cut_off { return }
+
   now = Clock.monotonic()
-  if outbox.is_cut_off or outbox.is_too_far_behind(now) {
+  if outbox.is_too_far_behind(now) {
     outbox = Outbox { is_cut_off: true }
+    tx.wake_all(mod_cut_off)
   } else {
     outbox.queue.push_back(Queued { line, since: now })
     outbox.backlog += line.value.size
+    tx.wake_all(notify_for(mod))
   }
-
-  tx.wake_all(notify_for(mod))
 }
 
-pub fn Outboxes.has_news(self, mod: Name) -> Bool {
-  outbox = @by_mod.at(mod)
-  outbox.is_cut_off or not outbox.queue.is_empty()
-}
+pub fn Outboxes.has_lines(self, mod: Name) -> Bool { not @by_mod.at(mod).queue.is_empty() }
 
-// Takes the oldest lines, until they reach `size` bytes. Returns none if the mod has been cut off.
-pub fn Outboxes.take_batch(edit self, mod: Name, size: Int) -> Text? {
+pub fn Outboxes.is_cut_off(self, mod: Name) -> Bool { @by_mod.at(mod).is_cut_off }
+
+// Takes the oldest lines, until they reach `size` bytes.
+pub fn Outboxes.take_batch(edit self, mod: Name, size: Int) -> Text {
   edit outbox = @by_mod.at_to_edit(mod)
-  if outbox.is_cut_off { return none }
-
   var batch = ""
   while batch.size < size and outbox.queue.pop_front() is some(queued) {
     batch.add(queued.line.value)

@@ -13,9 +13,9 @@ fn Outboxes.send_to_hud(edit self, line: Text) {
 test "lines come out whole and in order" {
   var outboxes = outboxes_with(["one\n", "two\n", "three\n"])
   expect outboxes.take_batch("hud", 1) == "one\n"
-  expect outboxes.has_news("hud")
+  expect outboxes.has_lines("hud")
   expect outboxes.take_batch("hud", 100) == "two\nthree\n"
-  expect not outboxes.has_news("hud")
+  expect not outboxes.has_lines("hud")
 }
 
 test "a mod is cut off only if its backlog is both over 16 MiB and over 5 s old" {
@@ -24,13 +24,12 @@ test "a mod is cut off only if its backlog is both over 16 MiB and over 5 s old"
   var outboxes = outboxes_with(["x".repeat(size)])
   _ = tasks.sleep(lag)
   outboxes.send_to_hud("next\n")
-  expect outboxes.has_news("hud")
-  expect (outboxes.take_batch("hud", 1) is none) == (size > 16 << 20 and lag > 5s)
+  expect outboxes.is_cut_off("hud") == (size > 16 << 20 and lag > 5s)
 }
 
 test "a mod that has missed a line never gets a later one" {
   var outboxes = outboxes_with(["x".repeat(17 << 20)])
   _ = tasks.sleep(6s)
   for line in ["missed\n", "later\n"] { outboxes.send_to_hud(line) }
-  expect outboxes.take_batch("hud", 1) is none
+  expect outboxes.is_cut_off("hud") and not outboxes.has_lines("hud")
 }

@@ -2,6 +2,7 @@
 import json
 import net
 import shared_state
+import tasks
 import server/config
 import server/listener
 import ./broker { Bus }
@@ -10,11 +11,10 @@ import ./outbox
 import ./protocol { Goodbye, GoodbyeReason, Message, Refusal, Request, max_line_size }
 
 const batch_size = 64 << 10
-const max_unread_input = 16 << 20
 
 pub const options: listener.Options = listener.Options {
   read_timeout: 60s,
-  shutdown_timeout: 4s,
+  shutdown_timeout: 6s,  // This covers the 5 s that `write_outbox` may take to finish.
   files_per_connection: 0,
   memory_per_connection: 4 * max_line_size,
 }
@@ -46,30 +46,36 @@ fn converse(edit connection: listener.Connection) -> Goodbye {
 
   session = Session { mod: hello.name }
   connection.idle_timeout = forever  // An observer may only listen.
-  loop {
-    if not send_batch(edit connection, session.mod) { return Goodbye { reason: :too_slow } }
 
+  // Writing has its own task, or a timely answer could sit unread behind a backlog and become late.
+  socket = connection.socket
+  tasks.cancel_when(
+    () => read_until_cut_off(edit connection, session.mod),
+    () => write_outbox(socket, session.mod),
+  )
+
+  Goodbye { reason: :too_slow }
+}
+
+fn read_until_cut_off(edit connection: listener.Connection, mod: Name) {
+  while not is_cut_off(mod) {
     connection.mark_idle()
-    line = connection.read_line_or(
-      max_line_size,
-      outbox.notify_for(session.mod),
-      () => shared_state.read(Bus, bus => bus.outboxes.has_news(session.mod)),
-    ) else continue
-
-    handle_request(session.mod, protocol.parse_request(line))
+    line =
+      connection.read_line_or(max_line_size, outbox.mod_cut_off, () => is_cut_off(mod)) else return
+    handle_request(mod, protocol.parse_request(line))
   }
 }
 
-// Sends the front of a mod's outbox. Returns false if the mod has been cut off.
-fn send_batch(edit connection: listener.Connection, mod: Name) -> Bool {
-  // One request is read per batch. So once requests pile up, a batch is one line, or an editor
-  // could be sent turns faster than its answers are read.
-  size = if connection.buffered_size() > batch_size { 1 } else { batch_size }
-  batch = shared_state.change(Bus, (bus, _) => bus.outboxes.take_batch(mod, size)) else return false
+fn is_cut_off(mod: Name) -> Bool { shared_state.read(Bus, bus => bus.outboxes.is_cut_off(mod)) }
 
-  // A mod may be blocked writing to us, so a plain send could leave each waiting for the other.
-  connection.send_while_reading(batch, max_unread_input)
-  true
+// Once it's canceled, this has a few more seconds to send what's queued, so that a mod still gets
+// the replies to its last requests.
+fn write_outbox(socket: net.ConnId, mod: Name) {
+  line_added = outbox.notify_for(mod)
+  while line_added.wait_until(() => shared_state.read(Bus, bus => bus.outboxes.has_lines(mod))) {
+    batch = shared_state.change(Bus, (bus, _) => bus.outboxes.take_batch(mod, batch_size))
+    if as_cleanup(() => Net.write(socket, batch)) is not :sent { return }
+  }
 }
 
 fn handle_request(mod: Name, request: Request) {

@@ -101,6 +101,34 @@ fn run_largest_burst(port: net.Port) {
   })
 }
 
+// Memory fills with events that wait for an editor, which then crashes.
+fn run_out_of_memory(port: net.Port) {
+  text = "x".repeat(65_400)
+  var editors: List<Mod> = [Mod(port, "first"), Mod(port, "second")], game = Mod(port, "game")
+  for edit editor in editors { editor.subscribe("hit", "editor") }
+
+  var accepted = 0
+  loop {
+    game.publish("hit", text)
+    reply = game.connection.read_line(256)
+    if reply.contains("out_of_memory") { break }
+    if not reply.contains("published") { panic("memory never ran out") }
+    accepted += 1
+  }
+
+  // The next editor is sent them all at once, and each answer has to count while the rest are
+  // unread.
+  _ = editors.remove(0)
+  for _ in 0..accepted {
+    editors[0].send(message("pass").put("event", editors[0].next("turn").at("event").int()))
+    game.check_next_outcome(text)
+  }
+
+  _ = Mod(port, "first")
+  game.publish("price", text)
+  game.check_next_outcome(text)
+}
+
 fn run_broker<E>(memory: Setting, scenario: fn(net.Port) fails E) {
   program = Env.get("PROGRAM") else panic("PROGRAM isn't set")
   port = settings.port("PORT") else panic("PORT isn't set")
@@ -121,4 +149,5 @@ fn run_broker<E>(memory: Setting, scenario: fn(net.Port) fails E) {
 fn main() {
   run_broker("1G", run_longest_line_of_editors)
   run_broker("1G", run_largest_burst)
+  run_broker("128M", run_out_of_memory)
 }
