@@ -14,3 +14,19 @@
 5. Every observer gets the same outcome for an event, once.
 6. A mod that hangs, crashes or stops reading holds an event up for no longer than its deadline.
 7. Mods are reported as fighting if, and only if, one has repeatedly overwritten the other.
+
+## Other rules
+- Declarations belong to one topic, and may name mods that are absent. If one editor precedes an absent mod and another follows it, they run in that order, and a circle through it is refused.
+- Editors are placed in order of name, each after first placing those that must precede it. When one leaves, the rest keep their order until an editor next subscribes.
+- An event keeps the order that stood when it was published. An editor that leaves loses its turn at once, even if it comes back.
+- An outcome goes to whoever is observing when the event settles, and to whoever then has its publisher's name. An event outlives its publisher.
+- Events don't wait for each other, so an editor may publish during its turn, and outcomes may arrive out of order.
+- A turn's time runs from when the broker queues it until the broker reads the answer. An answer exactly at the deadline is late, and so is any answer to a settled event.
+- After an amendment is refused for its size, the editor may answer again within the same deadline.
+- A field's value is replaced whole, and null is a value like any other. Numbers are passed on with their digits as written.
+- Setting a field to an equal value, such as 1 for 1.0, or removing an absent one, isn't a change. An amendment with no changes is a pass.
+- A change overwrites only the last change to that field in the same event. Canceled events don't count.
+- Conflict counts outlast the mods' connections. The broker remembers the 4096 pairs that clashed most recently, and 16 fields for each.
+- An unknown member in a request is a bad request.
+- A mod may be silent forever once it has said hello. It's dropped if a write to it is blocked for 30 s, or if it's silent for 60 s before its hello or partway through a line.
+- A shutdown drops unsettled events, and event numbers start again from 1.
