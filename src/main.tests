@@ -415,3 +415,18 @@ test "an observer that stops reading delays no other mod, and can't prevent a sh
     expect checkpoint().at - since.at <= 6000
   })
 }
+
+test "a mod is dropped once a write to it has been blocked for 30 s" with scenarios {
+  with_server(() => {
+    join_observer("stuck")
+    join("game")
+    for _ in 0..4 {
+      _ = send("game", publish_hit.replace("10", json.quote("x".repeat(20_000))))
+    }
+
+    wait(25s)
+    expect send("early", hello("stuck")) == [`{"type":"goodbye","reason":"name_taken"}`]
+    wait(10s)
+    expect send("later", hello("stuck")) == [ok]
+  })
+}

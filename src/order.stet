@@ -10,6 +10,11 @@ pub data Circle { editors: List<Frozen<Editor>> }
 // The last case orders two editors around a third mod, whether or not it's there. Without it, a
 // circle through an absent mod would be accepted, and that mod would be refused when it came.
 pub fn must_precede(first: Editor, second: Editor) -> Bool {
+  // It never invents an order that neither editor asked for, which would refuse an innocent mod.
+  claim if result and not first.before.has(second.name) and not second.after.has(first.name) {
+    any third in second.after { first.before.has(third) }
+  }
+
   first.before.has(second.name)
     or second.after.has(first.name)
     or first.before.has_any(second.after)
