@@ -40,17 +40,9 @@ pub fn Trail.amend(edit self, editor: Name, set: Fields, remove: [FieldName]) {
   // History is never rewritten, and nobody else is blamed for what this editor did.
   claim @extends(old self, editor)
 
-  for field, value in set {
-    invariant @extends(old self, editor)
+  for field, value in set { @write(editor, field, value) }
 
-    @write(editor, field, value)
-  }
-
-  for field in remove {
-    invariant @extends(old self, editor)
-
-    @write(editor, field, none)
-  }
+  for field in remove { @write(editor, field, none) }
 }
 
 // Whether this is `earlier`, with some more changes by `editor`.
