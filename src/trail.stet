@@ -21,6 +21,20 @@ pub type Trail {
 }
   claim every field: FieldName { @fields.get(field) == replayed(@original, @changes, field) }
 
+  // Each change says what the field held before it, and leaves another value there.
+  claim every i in 0..@changes.size {
+    change = @changes[i]
+    change.from == replayed(@original, @changes[..i], change.field)
+      and not are_equal(change.from, change.to)
+  }
+
+// Whether a field is absent both times, or holds one JSON value however that's spelled.
+pub spec fn are_equal(first: RawJson?, second: RawJson?) -> Bool {
+  a = first else return second is none
+  b = second else return false
+  normalize(a) == normalize(b)
+}
+
 pub fn Trail.new(original: Fields) -> Trail {
   claim identical(result.original, original) and result.changes.is_empty()
 
@@ -39,10 +53,48 @@ pub fn Trail.size_of_changes(self) -> Int {
 pub fn Trail.amend(edit self, editor: Name, set: Fields, remove: [FieldName]) {
   // History is never rewritten, and nobody else is blamed for what this editor did.
   claim @extends(old self, editor)
+  claim @is_amended_from(old self, set, remove)
+  claim (@changes.size > (old @changes).size) == (old self).is_changed_by(set, remove)
 
-  for field, value in set { @write(editor, field, value) }
+  for field, value in set {
+    invariant every one: FieldName {
+      is_set =
+        set.has(one) and not _rest.has(one) and not are_equal((old @fields).get(one), set.get(one))
+      @fields.get(one) == if is_set { set.get(one) } else { (old @fields).get(one) }
+    }
 
-  for field in remove { @write(editor, field, none) }
+    invariant (@changes.size > (old @changes).size) == any one, to in set {
+      not _rest.has(one) and not are_equal((old @fields).get(one), to)
+    }
+
+    @write(editor, field, value)
+  }
+
+  for at, field in remove {
+    invariant @is_amended_from(old self, set, remove[..at])
+    invariant (@changes.size > (old @changes).size) == (old self).is_changed_by(set, remove[..at])
+
+    @write(editor, field, none)
+  }
+}
+
+// Whether an amendment asks for anything that isn't so already.
+pub spec fn Trail.is_changed_by(self, set: Fields, remove: [FieldName]) -> Bool {
+  (any field, value in set { not are_equal(@fields.get(field), value) })
+    or any field in remove { @fields.has(field) }
+}
+
+// Whether the fields are `earlier`'s, with just what was asked for set and removed.
+pub spec fn Trail.is_amended_from(self, earlier: Trail, set: Fields, remove: [FieldName]) -> Bool {
+  every field: FieldName {
+    if remove.has(field) {
+      @fields.get(field) is none
+    } else if set.has(field) and not are_equal(earlier.fields.get(field), set.get(field)) {
+      @fields.get(field) == set.get(field)
+    } else {
+      @fields.get(field) == earlier.fields.get(field)
+    }
+  }
 }
 
 // Whether this is `earlier`, with some more changes by `editor`.
@@ -55,6 +107,15 @@ pub spec fn Trail.extends(self, earlier: Trail, editor: Name) -> Bool {
 
 fn Trail.write(edit self, editor: Name, field: FieldName, to: RawJson?) {
   claim @extends(old self, editor)
+  claim if are_equal((old @fields).get(field), to) {
+    identical(self, old self)
+  } else {
+    @fields.get(field) == to and @changes.size == (old @changes).size + 1
+  }
+
+  claim every other: FieldName {
+    other == field or @fields.get(other) == (old @fields).get(other)
+  }
 
   from: RawJson? = @fields.get(field)
   if is_same(from, to) { return }
@@ -69,5 +130,7 @@ fn is_same(from: RawJson?, to: RawJson?) -> Bool {
 }
 
 fn normalize(value: RawJson) -> Text {
+  claim result == json.normalize(value.text())
+
   json.normalize(value.text()) catch _ { panic("a RawJson holds valid JSON") }
 }

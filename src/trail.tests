@@ -26,6 +26,14 @@ test "large ids that a float can't tell apart are different" {
   expect trail.changes.size == 1
 }
 
+test "a value that few JSON readers could hold is compared like any other" {
+  value = each("1e999999999999999999999999", "-1e-999999999999999999999999", `"\ud800"`, "null")
+  odd = fields(`{"damage":` + value + `}`)
+  var trail = Trail(fields(`{"damage":0}`))
+  for editor in ["first", "echo"] { trail.amend(editor, odd, []) }
+  expect trail.fields == odd and trail.changes.map(change => change.editor) == ["first"]
+}
+
 type Stat = damage | price | speed
 type Level = Int where 0 <= it <= 2
 data Edit { set: List<(Stat, Level)>, remove: List<Stat> }
