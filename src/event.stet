@@ -8,6 +8,14 @@ pub data Event { id: Int, topic: Name, publisher: Name, passage: Passage }
 
 // What the current editor is shown.
 pub fn Event.turn(self) -> Turn {
+  // The editor sees the event as the editors before it left it, and is told how long it has.
+  claim every field: FieldName {
+    result.fields.get(field) == replayed(@passage.trail.original, @passage.trail.changes, field)
+  }
+
+  claim result.event == @id and result.topic == @topic and result.publisher == @publisher
+  claim result.deadline_ms == @passage.turn_length.ms()
+
   Turn {
     event: @id,
     topic: @topic,
@@ -23,7 +31,15 @@ pub fn Event.outcome(self) -> Outcome {
     result.fields.get(field) == replayed(result.original, result.trail, field)
   }
 
+  // Nothing that the editors did is left out, and nothing is added.
   claim identical(result.original, @passage.trail.original)
+  claim result.trail == @passage.trail.changes and result.canceled == @passage.cancellation
+  claim result.turns.size == @passage.verdicts.size
+  claim every at, past in result.turns {
+    past.editor == @passage.editors.value[at] and past.verdict == @passage.verdicts[at]
+  }
+
+  claim result.event == @id and result.topic == @topic and result.publisher == @publisher
 
   var turns = List<PastTurn>()
   for at, verdict in @passage.verdicts {

@@ -29,6 +29,7 @@ pub fn Passage.new(
   claim result.editors.value == lineup.names() and result.verdicts.is_empty()
   claim identical(result.trail.original, fields) and result.trail.changes.is_empty()
   claim result.deadline == now + turn_length and result.cancellation is none
+  claim result.turn_length == turn_length
 
   Passage {
     editors: Frozen.of(lineup.names()),
@@ -40,6 +41,9 @@ pub fn Passage.new(
 
 // Returns the editor whose turn it is, or none once the event is settled.
 pub fn Passage.current_editor(self) -> Name? {
+  claim (result is none) == (@cancellation is not none or @verdicts.size >= @editors.value.size)
+  claim if result is some(editor) { editor == @editors.value[@verdicts.size] }
+
   if @cancellation is none { @editors.value.get(@verdicts.size) } else { none }
 }
 
@@ -52,7 +56,7 @@ pub fn Passage.answer(edit self, editor: Name, answer: Answer, now: MonotonicTim
       and old @cancellation is none
       and (old @editors).value.get((old @verdicts).size) == editor)
   claim if fails { identical(self, old self) }
-  claim if succeeds { @has_moved_on_from(old self, now) }
+  claim if succeeds { @has_taken(old self, editor, answer, now) }
   claim @trail.extends(old @trail, editor)
 
   if @answer_error(editor, now) is some(error) { fail error }
@@ -72,6 +76,30 @@ pub fn Passage.answer(edit self, editor: Name, answer: Answer, now: MonotonicTim
   @end_turn(verdict, now)
 }
 
+// Whether this is `earlier`, with just what an editor's answer asked for done in its name.
+pub spec fn Passage.has_taken(
+  self,
+  earlier: Passage,
+  editor: Name,
+  answer: Answer,
+  now: MonotonicTime,
+) -> Bool {
+  match answer {
+    :pass => @has_ended_turn_unchanged(earlier, :passed, now)
+    :amend(set, remove) => {
+      is_change = earlier.trail.is_changed_by(set, remove)
+      @has_ended_turn(earlier, if is_change { :amended } else { :passed }, now)
+        and @trail.is_amended_from(earlier.trail, set, remove)
+        and @trail.extends(earlier.trail, editor)
+        and @cancellation is none
+    }
+    :cancel(reason) => @has_ended_turn(earlier, :canceled, now)
+      and identical(@trail, earlier.trail)
+      and @cancellation == Cancellation { editor, reason }
+      and @current_editor() is none
+  }
+}
+
 // This reads the time itself, so that an answer is late even if `expire` hasn't been called yet.
 fn Passage.answer_error(self, editor: Name, now: MonotonicTime) -> AnswerError? {
   if @current_editor() == editor {
@@ -85,8 +113,11 @@ fn Passage.answer_error(self, editor: Name, now: MonotonicTime) -> AnswerError? 
 // Ends the current turn if its deadline has come. Returns whether it did.
 pub fn Passage.expire(edit self, now: MonotonicTime) -> Bool {
   claim result == ((old self).current_editor() is not none and now >= old @deadline)
-  claim if result { @has_moved_on_from(old self, now) } else { identical(self, old self) }
-  claim identical(@trail, old @trail) and @cancellation == old @cancellation
+  claim if result {
+    @has_ended_turn_unchanged(old self, :late, now)
+  } else {
+    identical(self, old self)
+  }
 
   if @current_editor() is none or now < @deadline { return false }
   @end_turn(:late, now)
@@ -96,17 +127,33 @@ pub fn Passage.expire(edit self, now: MonotonicTime) -> Bool {
 // Ends the current turn because its editor has left.
 pub fn Passage.skip(edit self, now: MonotonicTime) {
   require @current_editor() is not none
-  claim @has_moved_on_from(old self, now)
-  claim identical(@trail, old @trail) and @cancellation == old @cancellation
+  claim @has_ended_turn_unchanged(old self, :left, now)
 
   @end_turn(:left, now)
 }
 
 // The turn has gone to the next editor in the same line, which gets the whole of its time.
-pub spec fn Passage.has_moved_on_from(self, earlier: Passage, now: MonotonicTime) -> Bool {
+pub spec fn Passage.has_ended_turn(
+  self,
+  earlier: Passage,
+  verdict: Verdict,
+  now: MonotonicTime,
+) -> Bool {
   @editors == earlier.editors
-    and @verdicts.size == earlier.verdicts.size + 1
+    and @verdicts == earlier.verdicts + [verdict]
+    and @turn_length == earlier.turn_length
     and @deadline == now + earlier.turn_length
+}
+
+pub spec fn Passage.has_ended_turn_unchanged(
+  self,
+  earlier: Passage,
+  verdict: Verdict,
+  now: MonotonicTime,
+) -> Bool {
+  @has_ended_turn(earlier, verdict, now)
+    and identical(@trail, earlier.trail)
+    and @cancellation is none
 }
 
 fn Passage.end_turn(edit self, verdict: Verdict, now: MonotonicTime) {
