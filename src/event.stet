@@ -41,6 +41,11 @@ pub fn Event.outcome(self) -> Outcome {
 
   claim result.event == @id and result.topic == @topic and result.publisher == @publisher
 
+  // No observer is shown a change by an editor that was late, or that passed, canceled or left.
+  claim every past in result.turns, change in result.trail {
+    if past.editor == change.editor { past.verdict == :amended }
+  }
+
   var turns = List<PastTurn>()
   for at, verdict in @passage.verdicts {
     turns.push(PastTurn { editor: @passage.editors.value[at], verdict })

@@ -42,6 +42,7 @@ spec fn none_must_precede(later: [Frozen<Editor>], earlier: [Frozen<Editor>]) ->
 // A topic's editors, in the order that they run.
 pub type Lineup { pub readonly editors: List<Frozen<Editor>> = [] }
   claim is_honored(@editors)
+  claim @editors.all_distinct(editor => editor.name)
 
 pub fn Lineup.new() -> Lineup { Lineup {} }
 

@@ -19,6 +19,15 @@ pub type Passage {
   pub readonly turn_length: Duration,
   pub readonly deadline: MonotonicTime,  // when the current turn ends
 }
+  claim @verdicts.size <= @editors.value.size
+  claim @editors.value.all_distinct(editor => editor)
+
+  // Only an editor whose amendment was taken has a change in the trail.
+  claim every change in @trail.changes {
+    any at in 0..@verdicts.size {
+      @editors.value[at] == change.editor and @verdicts[at] == :amended
+    }
+  }
 
 pub fn Passage.new(
   lineup: Lineup,
@@ -73,7 +82,8 @@ pub fn Passage.answer(edit self, editor: Name, answer: Answer, now: MonotonicTim
     }
   }
 
-  @end_turn(verdict, now)
+  @verdicts.push(verdict)
+  @restart_clock(now)
 }
 
 // Whether this is `earlier`, with just what an editor's answer asked for done in its name.
@@ -120,7 +130,8 @@ pub fn Passage.expire(edit self, now: MonotonicTime) -> Bool {
   }
 
   if @current_editor() is none or now < @deadline { return false }
-  @end_turn(:late, now)
+  @verdicts.push(:late)
+  @restart_clock(now)
   true
 }
 
@@ -129,7 +140,8 @@ pub fn Passage.skip(edit self, now: MonotonicTime) {
   require @current_editor() is not none
   claim @has_ended_turn_unchanged(old self, :left, now)
 
-  @end_turn(:left, now)
+  @verdicts.push(:left)
+  @restart_clock(now)
 }
 
 // The turn has gone to the next editor in the same line, which gets the whole of its time.
@@ -156,7 +168,4 @@ pub spec fn Passage.has_ended_turn_unchanged(
     and @cancellation is none
 }
 
-fn Passage.end_turn(edit self, verdict: Verdict, now: MonotonicTime) {
-  @verdicts.push(verdict)
-  @deadline = now + @turn_length
-}
+fn Passage.restart_clock(edit self, now: MonotonicTime) { @deadline = now + @turn_length }
