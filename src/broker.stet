@@ -31,7 +31,7 @@ pub const editor_left: tasks.Notify = tasks.Notify.new()
 pub shared port Bus = SharedState<Broker>
 
 pub type Broker {
-  pub outboxes: Outboxes = Outboxes(),
+  pub readonly outboxes: Outboxes = Outboxes(),
   pub readonly departures: Int = 0,  // how many times an editor has left a topic
   mods: Table<Name, Mod> = Table(),
   topics: Table<Name, Topic> = Table(),
@@ -42,6 +42,32 @@ pub type Broker {
 
   // Each turn's deadline, with its event. One that was met stays until it reaches the front.
   deadlines: PriorityQueue<(MonotonicTime, Int)> = PriorityQueue(),
+}
+  claim @last_event >= 0
+  claim every id: Int {
+    if @open_events.get(id) is some(event) { event.id == id and 1 <= id <= @last_event }
+  }
+
+  // Only an answer changes or cancels an event.
+  claim every method except [handle, answer] {
+    every id in 1..=old @last_event { @leaves_event_alone(old self, id) }
+  }
+
+// Whether an event that's still open has the trail that it had earlier, and no new cancel.
+spec fn Broker.leaves_event_alone(self, earlier: Broker, id: Int) -> Bool {
+  event = @open_events.get(id) else return true
+  was = earlier.open_events.get(id) else return false
+  event.topic == was.topic
+    and event.publisher == was.publisher
+    and event.passage.editors == was.passage.editors
+    and event.passage.cancellation == was.passage.cancellation
+    and identical(event.passage.trail, was.passage.trail)
+}
+
+// Whether an event is waiting for this mod's answer.
+spec fn Broker.is_turn_of(self, mod: Name, id: Int) -> Bool {
+  event = @open_events.get(id) else return false
+  event.passage.current_editor() == mod and @is_editor_of(mod, event)
 }
 
 // A mod that is connected. Each subscription has the last event that was published before it began.
@@ -82,6 +108,19 @@ pub fn Broker.leave(edit self, edit tx: Tx, mod: Name) {
 // Carries out a request, and queues its reply ahead of any other message that it causes. A
 // refusal relies on the draft being dropped to undo what came before it.
 pub fn Broker.handle(edit self, edit tx: Tx, mod: Name, request: Request) fails Refusal {
+  // An answer counts as its sender's, and no other request changes an event.
+  claim before Broker.answer(broker, _, editor, id, answer) {
+    editor == mod
+      and identical(request.answer(), some((id, answer)))
+      and identical(broker, old self)
+  }
+
+  claim if request.answer() is none {
+    every id in 1..=old @last_event { @leaves_event_alone(old self, id) }
+  } else {
+    Broker.answer.calls.size == 1 and succeeds == Broker.answer returned _
+  }
+
   match request {
     :hello(_) => fail Refusal { reason: :already_named }
     :subscribe(subscribe) => @subscribe(edit tx, mod, subscribe)
@@ -99,6 +138,10 @@ pub fn Broker.handle(edit self, edit tx: Tx, mod: Name, request: Request) fails 
 
 pub fn Broker.tell(edit self, edit tx: Tx, mod: Name, message: Message) {
   @outboxes.send(edit tx, mod, Frozen.of(message.line()))
+}
+
+pub fn Broker.take_batch(edit self, mod: Name, size: Int) -> Text {
+  @outboxes.take_batch(mod, size)
 }
 
 fn Broker.subscribe(edit self, edit tx: Tx, mod: Name, request: Subscribe) {
@@ -167,6 +210,29 @@ fn Broker.publish(edit self, edit tx: Tx, mod: Name, request: Publish) {
 }
 
 fn Broker.answer(edit self, edit tx: Tx, mod: Name, id: Int, answer: Answer) {
+  // An answer that's out of turn, or late by the clock, is refused and changes no event.
+  claim if succeeds or not @leaves_event_alone(old self, id) {
+    (old self).is_turn_of(mod, id)
+      and any Clock.monotonic() returned now { now < (old @open_events).at(id).passage.deadline }
+  }
+
+  claim every other in 1..=old @last_event { other == id or @leaves_event_alone(old self, other) }
+
+  // Any other is refused only for its size.
+  claim if fails Refusal(refusal) and (old self).is_turn_of(mod, id) {
+    refusal.reason is :event_too_large | :trail_too_long
+      or any Clock.monotonic() returned now { now >= (old @open_events).at(id).passage.deadline }
+  }
+
+  // Once it's taken, the event moves on with what it asked for.
+  claim if succeeds { Broker.pass_on(id: id) called }
+  claim before Broker.pass_on(broker, _, _) {
+    any Clock.monotonic() returned now {
+      broker.open_events.at(id).passage
+        .has_taken((old @open_events).at(id).passage, mod, answer, now)
+    }
+  }
+
   if @open_events.get(id) is some(open) and not @is_editor_of(mod, open) {
     fail Refusal { reason: :not_your_turn }
   }

@@ -2,7 +2,7 @@
 import json { Json }
 import ./conflicts { Conflict }
 import ./name { Name }
-import ./passage { Cancellation, Verdict }
+import ./passage { Answer, Cancellation, Verdict }
 import ./trail { Change, FieldName, Fields }
 
 pub const max_line_size = 64 << 10
@@ -43,6 +43,16 @@ pub fn Request.needs_memory(self) -> Bool {
   match self {
     :subscribe(_) | :publish(_) | :amend(_) | :report => true
     :hello(_) | :unsubscribe(_) | :pass(_) | :cancel(_) => false
+  }
+}
+
+// The event that a request answers, and what it asks for.
+pub spec fn Request.answer(self) -> (Int, Answer)? {
+  match self {
+    :pass(pass) => (pass.event, :pass)
+    :amend(amend) => (amend.event, :amend(amend.set, amend.remove))
+    :cancel(cancel) => (cancel.event, :cancel(cancel.reason))
+    :hello(_) | :subscribe(_) | :unsubscribe(_) | :publish(_) | :report => none
   }
 }
 

@@ -73,7 +73,7 @@ fn is_cut_off(mod: Name) -> Bool { shared_state.read(Bus, bus => bus.outboxes.is
 fn write_outbox(socket: net.ConnId, mod: Name) {
   line_added = outbox.notify_for(mod)
   while line_added.wait_until(() => shared_state.read(Bus, bus => bus.outboxes.has_lines(mod))) {
-    batch = shared_state.change(Bus, (bus, _) => bus.outboxes.take_batch(mod, batch_size))
+    batch = shared_state.change(Bus, (bus, _) => bus.take_batch(mod, batch_size))
     if as_cleanup(() => Net.write(socket, batch)) is not :sent { return }
   }
 }
