@@ -53,6 +53,16 @@ pub type Broker {
     every id in 1..=old @last_event { @leaves_event_alone(old self, id) }
   }
 
+  // An event is never dropped without its outcome, and its number is never used again.
+  claim every method except [settle] {
+    @last_event >= old @last_event and every id in 1..=@last_event {
+      is_known = (old @open_events).has(id) or id > old @last_event
+      not is_known
+        or @open_events.has(id)
+        or any Broker.settle(_, _, outcome) returned _ { outcome.event == id }
+    }
+  }
+
 // Whether an event that's still open has the trail that it had earlier, and no new cancel.
 spec fn Broker.leaves_event_alone(self, earlier: Broker, id: Int) -> Bool {
   event = @open_events.get(id) else return true
@@ -137,6 +147,17 @@ pub fn Broker.handle(edit self, edit tx: Tx, mod: Name, request: Request) fails 
 }
 
 pub fn Broker.tell(edit self, edit tx: Tx, mod: Name, message: Message) {
+  // A turn goes only to the editor that has it, and an outcome never goes to one mod alone.
+  proved require message is not :outcome(_)
+  proved require if message is :turn(turn) {
+    @is_turn_of(mod, turn.event) and identical(turn, @open_events.at(turn.event).turn())
+  }
+
+  claim Outboxes.send.calls.size == 1
+  claim before Outboxes.send(_, _, receiver, line) {
+    receiver == mod and line.value == message.line()
+  }
+
   @outboxes.send(edit tx, mod, Frozen.of(message.line()))
 }
 
@@ -266,7 +287,29 @@ fn check_size(trail: Trail) {
 
 // Sends an event to the editor whose turn has just begun, or settles it if there's none.
 fn Broker.pass_on(edit self, edit tx: Tx, id: Int) {
+  claim if @open_events.has(id) {
+    any Broker.tell(_, _, editor, message) returned _ {
+      @is_turn_of(editor, id) and message is :turn(turn) and turn.event == id
+    }
+  }
+
+  // Only an editor that has left is skipped, and the outcome has all that the others did.
+  claim before Passage.skip(passage, _) {
+    passage.current_editor() is some(editor)
+      and not (old self).is_editor_of(editor, (old @open_events).at(id))
+  }
+
+  claim before Broker.settle(broker, _, outcome) {
+    outcome.event == id and broker.leaves_event_alone(old self, id)
+  }
+
   while @is_abandoned(@open_events.at(id)) {
+    invariant identical(@mods, old @mods)
+    invariant every other: Int {
+      @open_events.has(other) == (old @open_events).has(other)
+        and @leaves_event_alone(old self, other)
+    }
+
     @open_events.at_to_edit(id).passage.skip(Clock.monotonic())
   }
 
@@ -312,6 +355,27 @@ pub fn Broker.expire_turn(edit self, edit tx: Tx) {
 }
 
 fn Broker.settle(edit self, edit tx: Tx, outcome: Outcome) {
+  // An event has one outcome, once it has been canceled or every editor has had its turn.
+  proved require @open_events.get(outcome.event) is some(event)
+    and event.passage.current_editor() is none
+    and identical(outcome, event.outcome())
+  claim not @open_events.has(outcome.event) and @last_event == old @last_event
+  claim every id: Int {
+    id == outcome.event or @open_events.has(id) == (old @open_events).has(id)
+  }
+
+  claim Broker.announce called
+  claim before Broker.announce(broker, _, topic, others, message) {
+    if Broker.announce called {
+      message is :conflict(_)
+    } else {
+      identical(message, :outcome(outcome))
+        and topic == outcome.topic
+        and others == [outcome.publisher]
+        and identical(broker.topics, old @topics)
+    }
+  }
+
   @open_events.remove(outcome.event)
   @open_counts.at_to_edit(outcome.publisher) -= 1
   if @open_counts.at(outcome.publisher) == 0 { @open_counts.remove(outcome.publisher) }
@@ -332,6 +396,12 @@ fn Broker.settle(edit self, edit tx: Tx, outcome: Outcome) {
 
 // Sends one copy of a message to each mod that observes the topic or is among `others`.
 fn Broker.announce(edit self, edit tx: Tx, topic: Name, others: [Name], message: Message) {
+  claim before Outboxes.send(_, _, _, line) { line.value == message.line() }
+  claim every mod: Name {
+    is_observer = (old @topics).get(topic) is some(found) and found.observers.has(mod)
+    Outboxes.send(mod: mod).calls.size == Int(is_observer or others.has(mod))
+  }
+
   var receivers = Set.of(others)
   if @topics.get(topic) is some(found) { receivers.add_all(found.observers) }
 

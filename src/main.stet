@@ -9,7 +9,12 @@ import tasks
 import server/listener
 import ./background
 import ./broker { Bus }
+import ./outbox
 import ./talk
+
+// The broker's claims are on these functions, so no other code may go around them.
+claim never uses outbox.Outboxes.send except [broker.Broker.tell, broker.Broker.announce]
+claim never uses broker.Broker.announce except [broker.Broker.settle]
 
 data Options is cli.Cli {
   listen: net.Address,  // where the game and its mods connect
