@@ -63,6 +63,22 @@ pub type Broker {
     }
   }
 
+  // Every turn is timed by the clock.
+  claim every method {
+    before Passage.new(_, _, _, now) { last Clock.monotonic returned now }
+  }
+  claim every method {
+    before Passage.expire(_, now) { last Clock.monotonic returned now }
+  }
+  claim every method {
+    before Passage.skip(_, now) { last Clock.monotonic returned now }
+  }
+
+  // Only a mod's own request or departure changes a topic's order.
+  claim every method except [handle, subscribe, unsubscribe, leave] {
+    every topic: Name { identical(@topics.get(topic), (old @topics).get(topic)) }
+  }
+
 // Whether an event that's still open has the trail that it had earlier, and no new cancel.
 spec fn Broker.leaves_event_alone(self, earlier: Broker, id: Int) -> Bool {
   event = @open_events.get(id) else return true
@@ -72,6 +88,11 @@ spec fn Broker.leaves_event_alone(self, earlier: Broker, id: Int) -> Bool {
     and event.passage.editors == was.passage.editors
     and event.passage.cancellation == was.passage.cancellation
     and identical(event.passage.trail, was.passage.trail)
+}
+
+spec fn Broker.editors_of(self, topic: Name) -> [Frozen<Editor>] {
+  found = @topics.get(topic) else return []
+  found.lineup.editors
 }
 
 // Whether an event is waiting for this mod's answer.
@@ -109,6 +130,8 @@ pub fn Broker.join(edit self, edit tx: Tx, mod: Name) -> Bool {
 // This runs as a cleanup, which nothing retries, so it only removes rows. The events that were
 // waiting for the mod are left to `rescue`.
 pub fn Broker.leave(edit self, edit tx: Tx, mod: Name) {
+  claim before Broker.unsubscribe(_, _, leaver, _) { leaver == mod }
+
   subscriptions = (@mods.get(mod) else return).subscriptions.keys()
   for subscription in subscriptions { @unsubscribe(edit tx, mod, subscription) }
   @mods.remove(mod)
@@ -129,6 +152,18 @@ pub fn Broker.handle(edit self, edit tx: Tx, mod: Name, request: Request) fails 
     every id in 1..=old @last_event { @leaves_event_alone(old self, id) }
   } else {
     Broker.answer.calls.size == 1 and succeeds == Broker.answer returned _
+  }
+
+  claim before Broker.subscribe(_, _, subscriber, asked) {
+    subscriber == mod and request == :subscribe(asked)
+  }
+
+  claim before Broker.unsubscribe(_, _, leaver, asked) {
+    leaver == mod and request == :unsubscribe(asked)
+  }
+
+  claim before Broker.publish(_, _, publisher, asked) {
+    publisher == mod and identical(request, :publish(asked))
   }
 
   match request {
@@ -166,6 +201,23 @@ pub fn Broker.take_batch(edit self, mod: Name, size: Int) -> Text {
 }
 
 fn Broker.subscribe(edit self, edit tx: Tx, mod: Name, request: Subscribe) {
+  // What a mod declares is what its topic's order honors, and no other editor is lost.
+  claim if succeeds and request.role == :editor {
+    others = (old self).editors_of(request.topic).filter(other => other.name != mod)
+    is_permutation(@editors_of(request.topic), others + [Frozen.of(declared_by(mod, request))])
+  }
+
+  claim if fails Refusal { reason: :circular, .. } { Lineup.declare failed _ }
+  claim before Lineup.declare(lineup, editor) {
+    identical(lineup.editors, (old self).editors_of(request.topic))
+      and identical(editor, declared_by(mod, request))
+  }
+
+  claim every topic: Name {
+    is_declared = topic == request.topic and request.role == :editor
+    is_declared or identical(@editors_of(topic), (old self).editors_of(topic))
+  }
+
   edit subscriptions = @mods.at_to_edit(mod).subscriptions
   _ = subscriptions.get_or_insert(
     Subscription { topic: request.topic, role: request.role },
@@ -189,7 +241,22 @@ fn Broker.subscribe(edit self, edit tx: Tx, mod: Name, request: Subscribe) {
   @tell(edit tx, mod, :subscribed(Subscribed { topic: request.topic, editors }))
 }
 
+spec fn declared_by(mod: Name, request: Subscribe) -> Editor {
+  Editor { name: mod, before: Set.of(request.before), after: Set.of(request.after) }
+}
+
 fn Broker.unsubscribe(edit self, edit tx: Tx, mod: Name, subscription: Subscription) {
+  // Every other editor keeps its place.
+  claim every topic: Name {
+    editors = (old self).editors_of(topic)
+    is_withdrawn = subscription == Subscription { topic, role: :editor }
+      and (old @mods).at(mod).subscriptions.has(subscription)
+    identical(
+      @editors_of(topic),
+      if is_withdrawn { editors.filter(editor => editor.name != mod) } else { editors },
+    )
+  }
+
   if @mods.at_to_edit(mod).subscriptions.swap_remove(subscription) is none { return }
 
   edit topic = @topics.at_to_edit(subscription.topic)
@@ -214,6 +281,20 @@ fn Broker.is_editor_of(self, mod: Name, event: Event) -> Bool {
 }
 
 fn Broker.publish(edit self, edit tx: Tx, mod: Name, request: Publish) {
+  // An event starts as it was published, with all of its topic's editors ahead of it, in order.
+  claim if succeeds { Broker.pass_on(id: @last_event) called }
+  claim before Broker.pass_on(broker, _, id) {
+    event = broker.open_events.at(id)
+    event.topic == request.topic
+      and event.publisher == mod
+      and event.passage.editors.value
+        == (old self).editors_of(request.topic).map(editor => editor.name)
+      and event.passage.verdicts.is_empty()
+      and event.passage.cancellation is none
+      and identical(event.passage.trail.original, request.fields)
+      and event.passage.turn_length == Duration.from_ms(request.deadline_ms)
+  }
+
   lineup = @topics.get(request.topic)?.lineup else Lineup()
   passage =
     Passage(lineup, request.fields, Duration.from_ms(request.deadline_ms), Clock.monotonic())

@@ -8,13 +8,19 @@ import net
 import tasks
 import server/listener
 import ./background
-import ./broker { Bus }
-import ./outbox
+import ./broker { Broker, Bus }
+import ./outbox { Outboxes }
+import ./passage { Passage }
 import ./talk
 
 // The broker's claims are on these functions, so no other code may go around them.
-claim never uses outbox.Outboxes.send except [broker.Broker.tell, broker.Broker.announce]
-claim never uses broker.Broker.announce except [broker.Broker.settle]
+claim never uses Broker.handle except [talk.converse]
+claim never uses Broker.answer except [Broker.handle]
+claim never uses Passage.answer except [Broker.answer]
+claim never uses Passage.skip except [Broker.pass_on]
+claim never uses Broker.settle except [Broker.pass_on]
+claim never uses Broker.announce except [Broker.settle]
+claim never uses Outboxes.send except [Broker.tell, Broker.announce]
 
 data Options is cli.Cli {
   listen: net.Address,  // where the game and its mods connect

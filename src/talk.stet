@@ -5,7 +5,7 @@ import shared_state
 import tasks
 import server/config
 import server/listener
-import ./broker { Bus }
+import ./broker { Broker, Bus }
 import ./name { Name }
 import ./outbox
 import ./protocol { Goodbye, GoodbyeReason, Message, Refusal, Request, max_line_size }
@@ -37,6 +37,12 @@ pub fn handle_connection(edit connection: listener.Connection) {
 
 // Serves a mod until there's a reason to hang up on it.
 fn converse(edit connection: listener.Connection) -> Goodbye {
+  // A connection only acts as the mod whose name it was given.
+  claim before Broker.handle(_, _, mod, request) {
+    Broker.join(mod: mod) returned true
+      and any protocol.parse_request(_) returned parsed { identical(parsed, request) }
+  }
+
   connection.mark_idle()
   :hello(hello) = protocol.parse_request(connection.read_line(max_line_size))
     else return Goodbye { reason: :bad_request, detail: "the first message must be hello" }
