@@ -20,10 +20,35 @@ pub data Conflict {
   fields: List<FieldName>,
 }
 
+// The editor of the last of these changes to a field.
+spec fn last_editor(changes: [Change], field: FieldName) -> Name? {
+  last = changes.last() else return none
+  if last.field == field { last.editor } else { last_editor(changes[..changes.size - 1], field) }
+}
+
+// Whether one event's trail has the one mod change a field straight after the other did.
+spec fn Rivalry.shows_in(self, topic: Name, changes: [Change]) -> Bool {
+  @topic == topic and @overwriter != @overwritten and any at, change in changes {
+    change.editor == @overwriter and last_editor(changes[..at], change.field) == @overwritten
+  }
+}
+
 pub type Tally {
   by_rivalry: Table<Rivalry, Conflict> = Table(),
   stalest_first: KeyQueue<Rivalry> = KeyQueue(),
 }
+  claim every rivalry: Rivalry {
+    if @by_rivalry.get(rivalry) is some(conflict) {
+      conflict.rivalry() == rivalry and conflict.events >= 1
+    }
+  }
+
+spec fn Conflict.rivalry(self) -> Rivalry {
+  Rivalry { topic: @topic, overwriter: @overwriter, overwritten: @overwritten }
+}
+
+// How many events a rivalry has shown in since it was last forgotten.
+spec fn Tally.events_of(self, rivalry: Rivalry) -> Int { @by_rivalry.get(rivalry)?.events else 0 }
 
 pub fn Tally.new() -> Tally { Tally {} }
 
@@ -34,8 +59,30 @@ pub fn Tally.visit_tables(edit self, edit visitor: Visitor) {
 
 // Counts the overwrites in one event's trail, and returns the conflicts that are new.
 pub fn Tally.record(edit self, topic: Name, changes: [Change]) -> List<Conflict> {
+  // An event counts once against each mod that overwrote another, and against nobody else.
+  claim every rivalry: Rivalry {
+    is_forgotten = not @by_rivalry.has(rivalry)
+    is_forgotten
+      or @events_of(rivalry)
+        == (old self).events_of(rivalry) + Int(rivalry.shows_in(topic, changes))
+  }
+
+  // A conflict is new just when it shows for the third time.
+  claim every rivalry: Rivalry {
+    result.count(conflict => conflict.rivalry() == rivalry)
+      == Int(rivalry.shows_in(topic, changes) and (old self).events_of(rivalry) == 2)
+  }
+
   var found = List<Conflict>()
-  for rivalry, fields in overwrites(topic, changes) {
+  shown = overwrites(topic, changes)
+  for rivalry, fields in shown {
+    invariant every one: Rivalry {
+      is_counted = shown.has(one) and not _rest.has(one)
+      @events_of(one) == (old self).events_of(one) + Int(is_counted)
+        and found.count(conflict => conflict.rivalry() == one)
+          == Int(is_counted and (old self).events_of(one) == 2)
+    }
+
     Rivalry { overwriter, overwritten, .. } = rivalry
     edit conflict = @by_rivalry.get_or_insert(rivalry, Conflict {
       topic,
@@ -55,6 +102,10 @@ pub fn Tally.record(edit self, topic: Name, changes: [Change]) -> List<Conflict>
   }
 
   while @stalest_first.size() > max_rivalries and @stalest_first.pop_front() is some(stale) {
+    invariant every one: Rivalry {
+      not @by_rivalry.has(one) or @events_of(one) == (old self).events_of(one) + Int(shown.has(one))
+    }
+
     @by_rivalry.remove(stale)
   }
 
@@ -71,8 +122,18 @@ pub fn Tally.report(self) -> List<Conflict> {
 
 // A change overwrites the last one to the same field, and no earlier one.
 fn overwrites(topic: Name, changes: [Change]) -> Map<Rivalry, List<FieldName>> {
+  claim every rivalry: Rivalry { result.has(rivalry) == rivalry.shows_in(topic, changes) }
+
   var last_editors = Map<FieldName, Name>(), found = Map<Rivalry, List<FieldName>>()
-  for change in changes {
+  for at, change in changes {
+    invariant every field: FieldName {
+      last_editors.get(field) == last_editor(changes[..at], field)
+    }
+
+    invariant every rivalry: Rivalry {
+      found.has(rivalry) == rivalry.shows_in(topic, changes[..at])
+    }
+
     overwritten = last_editors.put(change.field, change.editor) else continue
     if overwritten == change.editor { continue }
     found.get_or_insert(Rivalry { topic, overwriter: change.editor, overwritten }, [])
