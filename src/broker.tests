@@ -1,5 +1,6 @@
 // These tests call the broker with no network, and otherwise as a connection does.
 import json
+import ./model { Model }
 
 with Bus = new()
 
@@ -106,176 +107,217 @@ test "an editor that comes back before its event has moved on doesn't get its tu
   expect receive("game") is [:published(_), :outcome(outcome)] and outcome.turns[0].verdict == :left
 }
 
-// The rest is a plain model of one topic, whose editors declare nothing and so run in order of
-// name.
-type Player = a | b | c
-type Move = pass | cancel | set(Damage)
-type Damage = Int where 0 <= it <= 2
-type Age = Int where 0 <= it <= 2
-
-// An answer is to the event that's `age` before the latest, and by default from whoever has its
-// turn.
-type Step =
-  | subscribe(Player, protocol.Role)
-  | unsubscribe(Player, protocol.Role)
-  | reconnect(Player)
-  | publish(Player)
-  | answer(age: Age, move: Move, player: Player?)
-  | wait_half_a_turn
-  | run_timer
-
-data ModelEvent {
-  id: Int,
-  publisher: Player,
-  waiting: List<Player>,
-  damage: Int = 0,
-  half_turns_waited: Int = 0,
-  turns: List<Text> = [],
-}
-
-data Model {
-  subscriptions: Set<(Player, protocol.Role)> = Set(),
-  events: List<ModelEvent> = [],
-  sent: List<(Player, Text)> = [],
-}
-
-fn Model.show(edit self, at: Int) {
-  event = @events[at]
-  for player in Player.all {
-    if event.waiting.first() == player { @sent.push((player, "turn {event.id} {event.damage}")) }
-    is_told = player == event.publisher or @subscriptions.has((player, :observer))
-    if event.waiting.is_empty() and is_told {
-      @sent.push((player, "outcome {event.id} {event.damage} {event.turns}"))
-    }
-  }
-}
-
-fn Model.end_turn(edit self, at: Int, verdict: Str) {
-  edit event = @events[at]
-  player = event.waiting.remove(0)
-  if verdict != "left" { event.turns.push("{player.name} {verdict}") }
-  if verdict == "canceled" { event.waiting.clear() }
-  event.half_turns_waited = 0
-  @show(at)
-}
-
-fn Model.unsubscribe(edit self, player: Player, role: protocol.Role) {
-  @subscriptions.swap_remove((player, role))
-  if role == :observer { return }
-  for at in 0..@events.size {
-    if @events[at].waiting.first() == player { @end_turn(at, "left") }
-    @events[at].waiting.retain(other => other != player)
-  }
-}
-
-fn damage(amount: Int) -> trail.Fields { Map.of_pairs([("damage", json.encode_raw(amount))]) }
-
-fn Model.answer_in_both(edit self, at: Int, move: Move, player: Player) {
-  event = @events[at]
-  request: Request = match move {
-    :pass => :pass(protocol.Pass { event: event.id })
-    :cancel => :cancel(protocol.Cancel { event: event.id, reason: none })
-    :set(amount) => :amend(protocol.Amend { event: event.id, set: damage(amount) })
-  }
-
-  if event.waiting.first() != player or event.half_turns_waited >= 2 {
-    expect send(player.name, request) fails Refusal { .. }
-    return
-  }
-
-  send(player.name, request)
-  if move is :set(amount) and amount != event.damage {
-    @events[at].damage = amount
-    @end_turn(at, "amended")
-  } else {
-    @end_turn(at, if move == :cancel { "canceled" } else { "passed" })
-  }
-}
-
-// Takes a step in both the broker and the model.
-fn Model.step(edit self, step: Step) {
-  match step {
-    :subscribe(player, role) => {
-      send(player.name, :subscribe(Subscribe { topic: "hit", role }))
-      @subscriptions.add((player, role))
-    }
-    :unsubscribe(player, role) => {
-      send(player.name, :unsubscribe(Subscription { topic: "hit", role }))
-      @unsubscribe(player, role)
-    }
-    :reconnect(player) => {
-      shared_state.change(Bus, (bus, tx) => bus.leave(edit tx, player.name))
-      rescue_events()
-      join(player.name)
-      for role in protocol.Role.all { @unsubscribe(player, role) }
-      @sent.retain(sent => sent.0 != player)  // It misses what settled while it was away.
-    }
-    :publish(publisher) => {
-      send(publisher.name, hit(damage(0)))
-      waiting = Player.all.filter(player => @subscriptions.has((player, :editor)))
-      @events.push(ModelEvent { id: @events.size + 1, publisher, waiting })
-      @show(@events.size - 1)
-    }
-    :answer(age, move, player) => if @events.size > age {
-      at = @events.size - 1 - age
-      @answer_in_both(at, move, player else @events[at].waiting.first() else :a)
-    }
-    :wait_half_a_turn => {
-      _ = tasks.sleep(50ms)
-      for edit event in @events { event.half_turns_waited += 1 }
-    }
-    :run_timer => for at in 0..@events.size {
-      shared_state.change(Bus, (bus, tx) => bus.expire_turn(edit tx))
-      if @events[at].half_turns_waited >= 2 and not @events[at].waiting.is_empty() {
-        @end_turn(at, "late")
-      }
-    }
-  }
-}
-
 fn rescue_events() {
   for id in shared_state.read(Bus, bus => bus.abandoned_events()) {
     shared_state.change(Bus, (bus, tx) => bus.rescue(edit tx, id))
   }
 }
 
-// The model forgets an editor that has left, so this leaves those turns out.
-fn summarize(message: Message) -> Text? {
-  if message is :turn(turn) { return "turn {turn.event} {turn.fields["damage"].text()}" }
-  :outcome(outcome) = message else return none
-  turns = outcome.turns
-    .filter(past => past.verdict != :left)
-    .map(past => "{past.editor} {past.verdict.name}")
-  "outcome {outcome.event} {outcome.fields["damage"].text()} {turns}"
+fn enforce_deadlines() {
+  while shared_state.read(Bus, bus => bus.next_deadline()) <= Clock.monotonic() {
+    shared_state.change(Bus, (bus, tx) => bus.expire_turn(edit tx))
+  }
 }
 
-test "every mod is sent just the turns and outcomes that the model says" (steps: List<Step>) {
-  var model = Model {}
-  for player in Player.all {
-    join(player.name)
-    model.step(:subscribe(player, :editor))
+// The rest compares the broker with model.tests. There are few of everything, so that steps
+// overlap.
+type Player = a | b | c
+type Kind = hit | price
+type Stat = damage | speed
+type Known = a | b | c | absent
+type Declaration = before(Known) | after(Known)
+type Declarations = List<Declaration> where it.size <= 2
+type Age = Int where 0 <= it <= 2
+type Ticks = Int where 1 <= it <= 3
+
+const tick_ms = 50
+
+table Value     | text: Str {
+  one           | "1"
+  one_respelled | "1.0"
+  two           | "2"
+  null          | "null"
+}
+
+// A write with no value removes its field.
+type Writes = List<(Stat, Value?)> where it.size <= 3
+type Move = pass | cancel(has_reason: Bool) | amend(Writes)
+
+// An answer is to the event that's `age` before the latest, and by default from whoever has its
+// turn. In a fight, each editor of a new event overwrites the one before it.
+type Step =
+  | edit_topic(Player, Kind, Declarations)
+  | observe(Player, Kind)
+  | unsubscribe(Player, Kind, protocol.Role)
+  | connect_or_leave(Player)
+  | publish(Player, Kind, Writes, deadline: Ticks)
+  | answer(age: Age, move: Move, player: Player?)
+  | answer_unpublished(Player)
+  | fight(Kind, Stat, last_move: Move?)
+  | report(Player)
+  | wait(Ticks)
+  | run_timer
+  | run_rescue
+
+fn fields_set_by(writes: Writes) -> trail.Fields {
+  var fields: trail.Fields = Map()
+  for (stat, value) in writes {
+    if value is some(written) { fields[stat.name] = json.decode<json.RawJson>(written.text) }
   }
 
-  for step in [Step.publish(:a), :publish(:b)] + steps {
-    model.step(step)
-    rescue_events()
-    for player in Player.all {
-      wanted = model.sent.filter(sent => sent.0 == player).map(sent => sent.1)
-      expect receive(player.name).filter_map(message => summarize(message)).sorted()
-        == wanted.sorted()
-    }
+  fields
+}
 
-    model.sent.clear()
+fn Move.request(self, event: Int) -> Request {
+  match self {
+    :pass => :pass(protocol.Pass { event })
+    :cancel(has_reason) =>
+      :cancel(protocol.Cancel { event, reason: if has_reason { "parried" } else { none } })
+    :amend(writes) => {
+      set = fields_set_by(writes)
+      named: List<trail.FieldName> = writes.map(write => write.0.name)
+      :amend(protocol.Amend { event, set, remove: named.filter(field => not set.has(field)) })
+    }
+  }
+}
+
+fn editor_subscription(kind: Kind, declarations: Declarations) -> Request {
+  var before = List<Name>(), after = List<Name>()
+  for declaration in declarations {
+    match declaration {
+      :before(mod) => before.push(mod.name)
+      :after(mod) => after.push(mod.name)
+    }
+  }
+
+  :subscribe(Subscribe { topic: kind.name, role: :editor, before, after })
+}
+
+// The model doesn't say which circle a refusal names, so that's left out.
+fn send_to_both(edit model: Model, mod: Name, request: Request) {
+  if not model.inboxes.has(mod) { return }
+  model.handle(mod, request)
+  send(mod, request) catch refusal {
+    reply = Message.refused(Refusal { reason: refusal.reason })
+    shared_state.change(Bus, (bus, tx) => bus.tell(edit tx, mod, reply))
+  }
+}
+
+fn fight(edit model: Model, kind: Kind, stat: Stat, last_move: Move?) {
+  publisher = model.inboxes.keys().first() else return
+  send_to_both(edit model, publisher, :publish(Publish { topic: kind.name, fields: Map() }))
+  id = model.last_event
+  moves: List<Move> = [
+    :amend([(stat, :one)]),
+    :amend([(stat, :two)]),
+    last_move else :amend([(stat, none)]),
+  ]
+  for move in moves {
+    editor = model.current_editor(id) else return
+    send_to_both(edit model, editor, move.request(id))
+  }
+}
+
+fn take_step(edit model: Model, step: Step) {
+  match step {
+    :edit_topic(player, kind, declarations) =>
+      send_to_both(edit model, player.name, editor_subscription(kind, declarations))
+    :observe(player, kind) => send_to_both(edit model, player.name, :subscribe(Subscribe {
+      topic: kind.name,
+      role: :observer,
+    }))
+    :unsubscribe(player, kind, role) =>
+      send_to_both(edit model, player.name, :unsubscribe(Subscription { topic: kind.name, role }))
+    :connect_or_leave(player) => if model.inboxes.has(player.name) {
+      shared_state.change(Bus, (bus, tx) => bus.leave(edit tx, player.name))
+      model.leave(player.name)
+    } else {
+      expect shared_state.change(Bus, (bus, tx) => bus.join(edit tx, player.name))
+      model.join(player.name)
+    }
+    :publish(player, kind, writes, deadline) => {
+      publish = Publish {
+        topic: kind.name,
+        fields: fields_set_by(writes),
+        deadline_ms: deadline * tick_ms,
+      }
+
+      send_to_both(edit model, player.name, :publish(publish))
+    }
+    :answer(age, move, player) => {
+      id = model.last_event - age
+      mod: Name = player?.name else model.current_editor(id) else "a"
+      send_to_both(edit model, mod, move.request(id))
+    }
+    :answer_unpublished(player) =>
+      send_to_both(edit model, player.name, Move.pass.request(model.last_event + 1))
+    :fight(kind, stat, last_move) => fight(edit model, kind, stat, last_move)
+    :report(player) => send_to_both(edit model, player.name, :report)
+    :wait(ticks) => {
+      _ = tasks.sleep(Duration.from_ms(ticks * tick_ms))
+      model.now_ms += ticks * tick_ms
+    }
+    :run_timer => {
+      enforce_deadlines()
+      model.enforce_deadlines()
+    }
+    :run_rescue => {
+      rescue_events()
+      model.skip_departed_editors()
+    }
+  }
+}
+
+fn compare(edit model: Model, steps: [Step]) {
+  for step in steps {
+    take_step(edit model, step)
+    for mod in model.inboxes.keys() { expect receive(mod) == model.receive(mod) }
+  }
+}
+
+// Every player edits both topics, two events are open, and one more fight would make a conflict.
+fn busy_start() -> List<Step> {
+  var steps = List<Step>()
+  for player in Player.all {
+    steps.push(:connect_or_leave(player))
+    for kind in Kind.all { steps.push(:edit_topic(player, kind, [])) }
+  }
+
+  for kind in Kind.all {
+    for stat in Stat.all { steps.push(:fight(kind, stat, none)) }
+  }
+
+  steps
+    + [:observe(:c, :hit), :publish(:a, :hit, [(:damage, :one)], 2), :publish(:b, :price, [], 1)]
+}
+
+test "every mod is sent just the messages that the model says, in order" (
+  steps: List<Step>,
+  ends_by_waiting: Bool,
+) {
+  var model = Model()
+  compare(edit model, busy_start() + steps + [:report(:a)])
+
+  // Every event settles, whether its editors hang or leave.
+  if ends_by_waiting {
+    for _ in Player.all { compare(edit model, [:wait(3), :run_timer]) }
+    expect model.open_events().is_empty()
+  }
+
+  for player in Player.all {
+    if model.inboxes.has(player.name) {
+      compare(edit model, [:connect_or_leave(player), :run_rescue])
+    }
   }
 
   // Nothing is left behind once everyone has gone.
-  for player in Player.all {
-    shared_state.change(Bus, (bus, tx) => bus.leave(edit tx, player.name))
-  }
-
-  rescue_events()
+  compare(edit model, [:run_rescue, :wait(3), :run_timer])
   expect shared_state.read(
     Bus,
-    bus => bus.topics.size() + bus.open_events.size() + bus.open_counts.size(),
+    bus => bus.mods.size()
+      + bus.topics.size()
+      + bus.open_events.size()
+      + bus.open_counts.size()
+      + bus.deadlines.size(),
   ) == 0
 }
