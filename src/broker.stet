@@ -112,6 +112,7 @@ fn Broker.visit_tables(edit self, edit visitor: Visitor) {
   @mods.visit(edit visitor)
   @topics.visit(edit visitor)
   @open_events.visit(edit visitor)
+  @open_counts.visit(edit visitor)
   @tally.visit_tables(edit visitor)
   @deadlines.visit(edit visitor)
 }

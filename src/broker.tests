@@ -1,5 +1,6 @@
 // These tests call the broker with no network, and otherwise as a connection does.
 import json
+import sim
 import ./model { Model }
 
 with Bus = new()
@@ -105,6 +106,36 @@ test "an editor that comes back before its event has moved on doesn't get its tu
 
   rescue_events()
   expect receive("game") is [:published(_), :outcome(outcome)] and outcome.turns[0].verdict == :left
+}
+
+// Adds a row to each of the broker's tables and queues, by way of a new mod with its own topic.
+fn add_rows(number: Int) {
+  mod: Name = "mod-{number.zero_pad(4)}"
+  join(mod)
+  for editor in [mod, "rival"] {
+    send(editor, :subscribe(Subscribe { topic: mod, role: :editor }))
+  }
+
+  // The first event ends in an overwrite, and the second stays open.
+  for _ in 0..2 { send(mod, :publish(Publish { topic: mod, fields: Map() })) }
+  for editor in [mod, "rival"] {
+    send(editor, :amend(protocol.Amend { event: 2 * number + 1, set: filled(1, editor) }))
+  }
+
+  send("rival", :unsubscribe(Subscription { topic: mod, role: :editor }))
+}
+
+// The least that it took in a few tries, since a table sometimes has to grow.
+fn cost_of_adding_rows(first: Int) -> Int {
+  List.filled_by(8, i => sim.bytes_allocated(() => add_rows(first + i))).min() else 0
+}
+
+// A table that `visit_tables` leaves out gives the right answers, but every change copies it.
+test "a change costs no more in a busy broker than in a quiet one" {
+  join("rival")
+  quiet = cost_of_adding_rows(0)
+  for number in 8..500 { add_rows(number) }
+  expect 0 < cost_of_adding_rows(500) <= quiet
 }
 
 fn rescue_events() {
