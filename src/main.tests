@@ -40,6 +40,8 @@ fn subscribed(editors: List<Text>) -> Text {
 
 fn refused(reason: Str) -> Text { `{"type":"refused","reason":"` + reason + `"}` }
 
+fn goodbye(reason: Str) -> Text { `{"type":"goodbye","reason":"` + reason + `"}` }
+
 fn join_editor(mod: Str, declaration: Str = "") {
   join(mod)
   expect send(mod, edit_hits(declaration)) is [reply] and reply.contains("subscribed")
@@ -117,6 +119,22 @@ test "a line over 64 KiB closes the connection" with scenarios {
   })
 }
 
+test "a mod that's silent for 60 s before its hello, or partway through a line, has timed out"
+    with scenarios {
+  with_server(() => {
+    (text, replies): (Text, List<Text>) =
+      each(("", []), (`{"type":`, []), (hello("armor") + "\n" + `{"type":`, [ok]))
+
+    expect exchange("armor", text) == replies
+    wait(59s)
+    expect receive("armor").is_empty()
+    wait(2s)
+    reply = write_bytes("armor", "", 1s)
+    expect reply.bytes().utf8_lossy() == goodbye("timed_out") + "\n" and reply.is_closed()
+    join("armor")
+  })
+}
+
 test "a shutdown says goodbye, and doesn't wait for an idle mod" with scenarios {
   with_server(() => {
     join("armor")
@@ -177,6 +195,21 @@ test "a declaration that would have no effect is a bad request" with scenarios {
     )
 
     expect send("armor", line) is [reply] and reply.contains("bad_request")
+  })
+}
+
+test "a declaration can name 64 mods on each side, and no more" with scenarios {
+  with_server(() => {
+    join("armor")
+    (before_count, after_count) = each((64, 64), (65, 0), (0, 65))
+    before = json.encode(List.filled_by(before_count, i => "later-{i}"))
+    after = json.encode(List.filled_by(after_count, i => "earlier-{i}"))
+    replies = send("armor", edit_hits(",\"before\":{before},\"after\":{after}"))
+    if before_count == 64 {
+      expect replies == [subscribed(["armor"])]
+    } else {
+      expect replies is [reply] and reply.contains("bad_request") and reply.contains("more than 64")
+    }
   })
 }
 
@@ -428,5 +461,23 @@ test "a mod is dropped once a write to it has been blocked for 30 s" with scenar
     expect send("early", hello("stuck")) == [`{"type":"goodbye","reason":"name_taken"}`]
     wait(10s)
     expect send("later", hello("stuck")) == [ok]
+  })
+}
+
+test "a mod that falls too far behind is told so, after whole lines with none missing"
+    with scenarios {
+  with_server(() => {
+    join_observer("slow")
+    join("game")
+
+    // Each outcome has the value twice, so 150 of them are over 16 MiB.
+    large_hit = publish_hit.replace("10", json.quote("x".repeat(60_000)))
+    for _ in 0..150 { _ = send("game", large_hit) }
+
+    lines = receive("slow")
+    expect lines.last() == goodbye("too_slow")
+    for i in 0..lines.size - 1 { expect only_outcome(lines[i..=i]).event == i + 1 }
+    expect lines.size > 1
+    join("slow")
   })
 }

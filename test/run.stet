@@ -10,11 +10,16 @@ import server/listener
 unique type Mod { socket: net.Conn, connection: listener.Connection }
 
 fn Mod.new(port: net.Port, name: Str) -> Mod {
+  var mod = say_hello(port, name)
+  _ = mod.next("ok")
+  mod
+}
+
+fn say_hello(port: net.Port, name: Str) -> Mod {
   socket = net.connect("127.0.0.1", port)
   connection = listener.wrap_outgoing(socket.id(), 60s)
   var mod = Mod { socket, connection }
   mod.send(message("hello").put("name", name))
-  _ = mod.next("ok")
   mod
 }
 
@@ -129,6 +134,24 @@ fn run_out_of_memory(port: net.Port) {
   game.check_next_outcome(text)
 }
 
+// Mods connect until one is turned away, which mustn't cost any other its place.
+fn run_out_of_connections(port: net.Port) {
+  var mods = List<Mod>()
+  loop {
+    var mod = say_hello(port, "mod-{mods.size}")
+    reply = mod.connection.read_line(256).utf8_lossy()
+    if reply == `{"type":"goodbye","reason":"full"}` { break }
+    if reply != `{"type":"ok"}` { panic("the broker said {reply}") }
+    mods.push(mod)
+    if mods.size > 512 { panic("the broker never filled up") }
+  }
+
+  if mods.size < 64 { panic("only {mods.size} mods fit") }
+  for edit mod in mods { mod.subscribe("hit", "observer") }
+  mods[0].publish("hit", "full house")
+  for edit mod in mods { mod.check_next_outcome("full house") }
+}
+
 fn run_broker<E>(memory: Setting, scenario: fn(net.Port) fails E) {
   program = Env.get("PROGRAM") else panic("PROGRAM isn't set")
   port = settings.port("PORT") else panic("PORT isn't set")
@@ -150,4 +173,5 @@ fn main() {
   run_broker("1G", run_longest_line_of_editors)
   run_broker("1G", run_largest_burst)
   run_broker("128M", run_out_of_memory)
+  run_broker("64M", run_out_of_connections)
 }
