@@ -132,6 +132,7 @@ pub fn Broker.join(edit self, edit tx: Tx, mod: Name) -> Bool {
 // waiting for the mod are left to `rescue`.
 pub fn Broker.leave(edit self, edit tx: Tx, mod: Name) {
   claim before Broker.unsubscribe(_, _, leaver, _) { leaver == mod }
+  claim if (old @mods).has(mod) { Outboxes.close(mod: mod) called }
 
   subscriptions = (@mods.get(mod) else return).subscriptions.keys()
   for subscription in subscriptions { @unsubscribe(edit tx, mod, subscription) }

@@ -108,6 +108,22 @@ test "an editor that comes back before its event has moved on doesn't get its tu
   expect receive("game") is [:published(_), :outcome(outcome)] and outcome.turns[0].verdict == :left
 }
 
+// Other tasks run between finding the abandoned events and rescuing each.
+test "rescuing an event that has moved on or settled in the meantime does nothing" {
+  mods = join_editors(each(1, 2))
+  join("game")
+  send("game", hit())
+  shared_state.change(Bus, (bus, tx) => bus.leave(edit tx, mods[0]))
+  expect shared_state.read(Bus, bus => bus.abandoned_events()) == [1]
+
+  _ = tasks.sleep(100ms)
+  enforce_deadlines()
+  still_here = mods[1..] + ["game"]
+  for mod in still_here { _ = receive(mod) }
+  shared_state.change(Bus, (bus, tx) => bus.rescue(edit tx, 1))
+  for mod in still_here { expect receive(mod).is_empty() }
+}
+
 // Adds a row to each of the broker's tables and queues, by way of a new mod with its own topic.
 fn add_rows(number: Int) {
   mod: Name = "mod-{number.zero_pad(4)}"
@@ -183,7 +199,7 @@ type Step =
   | connect_or_leave(Player)
   | publish(Player, Kind, Writes, deadline: Ticks)
   | answer(age: Age, move: Move, player: Player?)
-  | answer_unpublished(Player)
+  | answer_unpublished(Player, is_zero: Bool)
   | fight(Kind, Stat, last_move: Move?)
   | report(Player)
   | wait(Ticks)
@@ -280,8 +296,11 @@ fn take_step(edit model: Model, step: Step) {
       mod: Name = player?.name else model.current_editor(id) else "a"
       send_to_both(edit model, mod, move.request(id))
     }
-    :answer_unpublished(player) =>
-      send_to_both(edit model, player.name, Move.pass.request(model.last_event + 1))
+    :answer_unpublished(player, is_zero) => send_to_both(
+      edit model,
+      player.name,
+      Move.pass.request(if is_zero { 0 } else { model.last_event + 1 }),
+    )
     :fight(kind, stat, last_move) => fight(edit model, kind, stat, last_move)
     :report(player) => send_to_both(edit model, player.name, :report)
     :wait(ticks) => {

@@ -238,6 +238,23 @@ test "a hit goes through its editors in order, and every observer sees who chang
   })
 }
 
+test "a trail tells a field that's null from one that was added or removed" with scenarios {
+  with_server(() => {
+    for mod in ["armor", "sword"] { join_editor(mod) }
+    start_hit()
+    _ = send("armor", `{"type":"amend","event":1,"set":{"fire":null,"damage":null}}`)
+    _ = send("sword", `{"type":"amend","event":1,"remove":["damage"]}`)
+
+    trail = [
+      `"original":{"damage":10},"fields":{"fire":null},"trail":[`,
+      `{"editor":"armor","field":"fire","to":null},`,
+      `{"editor":"armor","field":"damage","from":10,"to":null},`,
+      `{"editor":"sword","field":"damage","from":null}],`,
+    ].join("")
+    expect receive("game") is [outcome] and outcome.contains(trail)
+  })
+}
+
 test "a canceled event skips later editors, and observers see who canceled it" with scenarios {
   with_server(() => {
     for mod in ["armor", "parry", "sword"] { join_editor(mod) }
@@ -446,6 +463,22 @@ test "an observer that stops reading delays no other mod, and can't prevent a sh
     send_sigterm()
     expect since.exit_codes() == [0]
     expect checkpoint().at - since.at <= 6000
+  })
+}
+
+test "an editor that stops reading holds each event up for just its deadline" with scenarios {
+  with_server(() => {
+    join_editor("stuck")
+    join("game")
+    large_hit = publish_hit.replace("10", json.quote("x".repeat(30_000)))
+    for id in 1..=4 {
+      _ = send("game", large_hit)
+      wait(4700ms)
+      expect receive("game").is_empty()
+      wait(100ms)
+      outcome = only_outcome(receive("game"))
+      expect outcome.event == id and outcome.turns.map(past => past.verdict) == [:late]
+    }
   })
 }
 

@@ -27,6 +27,14 @@ test "a mod is cut off only if its backlog is both over 16 MiB and over 5 s old"
   expect outboxes.is_cut_off("hud") == (size > 16 << 20 and lag > 5s)
 }
 
+test "what a mod has already read doesn't count toward its backlog" {
+  var outboxes = outboxes_with(["x".repeat(17 << 20), "unread\n"])
+  _ = outboxes.take_batch("hud", 1)
+  _ = tasks.sleep(6s)
+  outboxes.send_to_hud("next\n")
+  expect outboxes.take_batch("hud", 100) == "unread\nnext\n"
+}
+
 test "a mod that has missed a line never gets a later one" {
   var outboxes = outboxes_with(["x".repeat(17 << 20)])
   _ = tasks.sleep(6s)

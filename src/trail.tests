@@ -6,6 +6,7 @@ test "a trail says who changed, added and removed each field" {
   trail.amend("stealth", Map(), ["sound"])
 
   expect trail.fields == fields(`{"damage":15,"element":null}`)
+  expect trail.size_of_changes() == `1015null"clang"`.size
   expect trail.changes.map(change => json.encode(change)) == [
     `{"editor":"fire","field":"damage","from":10,"to":15}`,
     `{"editor":"fire","field":"element","to":null}`,

@@ -1,0 +1,33 @@
+fn publish(fields: Str, more: Str = "") -> Publish {
+  line = `{"type":"publish","topic":"hit","fields":` + fields + more + `}`
+  :publish(parsed) = parse_request(line) else panic("that isn't a publish")
+  parsed
+}
+
+test "a deadline is 1 to 60000 ms, and 100 by default" {
+  expect publish(`{}`).deadline_ms == 100
+  ms = each(1, 60_000)
+  expect publish(`{}`, ",\"deadline_ms\":{ms}").deadline_ms == ms
+}
+
+test "a field's name has up to 64 bytes" {
+  longest = "é".repeat(32)
+  expect publish(json.object().put(longest, 1).finish()).fields.has(longest)
+  expect publish(json.object().put(longest + "x", 1).finish()) fails json.Error(_)
+}
+
+test "a request has up to 32 levels of nesting" {
+  expect publish(`{"path":` + "[".repeat(30) + "]".repeat(30) + `}`) succeeds
+  expect publish(`{"path":` + "[".repeat(31) + "]".repeat(31) + `}`) fails json.Error(_)
+}
+
+test "when memory is short, a mod can still join, leave and end its turn" {
+  line = each(
+    `{"type":"hello","name":"armor"}`,
+    `{"type":"unsubscribe","topic":"hit","role":"editor"}`,
+    `{"type":"pass","event":1}`,
+    `{"type":"cancel","event":1}`,
+  )
+
+  expect not parse_request(line).needs_memory()
+}
