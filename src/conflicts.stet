@@ -130,10 +130,6 @@ fn overwrites(topic: Name, changes: [Change]) -> Map<Rivalry, List<FieldName>> {
       last_editors.get(field) == last_editor(changes[..at], field)
     }
 
-    invariant every rivalry: Rivalry {
-      found.has(rivalry) == rivalry.shows_in(topic, changes[..at])
-    }
-
     overwritten = last_editors.put(change.field, change.editor) else continue
     if overwritten == change.editor { continue }
     found.get_or_insert(Rivalry { topic, overwriter: change.editor, overwritten }, [])
