@@ -18,7 +18,7 @@
 ## Other rules
 - Declarations belong to one topic, and may name mods that are absent. If one editor precedes an absent mod and another follows it, they run in that order, and a circle through it is refused.
 - Editors are placed in order of name, each after first placing those that must precede it. When one leaves, the rest keep their order until an editor next subscribes.
-- An event keeps the order that stood when it was published. An editor that leaves loses its turn at once, even if it comes back.
+- An event keeps the order that stood when it was published. An editor that leaves loses its turn at once, even if it comes back. If it leaves just as its deadline passes, its verdict may be `left` or `late`.
 - An outcome goes to whoever is observing when the event settles, and to whoever then has its publisher's name. An event outlives its publisher.
 - Events don't wait for each other, so an editor may publish during its turn, and outcomes may arrive out of order.
 - A turn's time runs from when the broker queues it until the broker reads the answer. An answer exactly at the deadline is late, and so is any answer to a settled event.

@@ -78,16 +78,22 @@ A **`goodbye`** ends the connection. Its `reason` is `bad_request` (with a `deta
 
 Proved, for every input:
 
-- A topic's order honors every `before` and `after` of its editors, and a new declaration neither loses nor repeats an editor. So no circle is ever accepted.
-- A declaration is refused as circular only if there really is a circle among those editors, and the order then stays as it was.
-- An event starts with its topic's order, and moves along it one editor at a time. An answer is taken only from the editor whose turn it is, before its deadline and before any cancel. Any other answer changes nothing.
-- Replaying an outcome's trail on its original gives exactly its fields. An answer can only add to the trail, and only in its own editor's name.
+- **Order.** A topic's order honors every `before` and `after` that its editors sent, and a new declaration neither loses nor repeats an editor. So no circle is ever accepted. A declaration is refused as circular only if there really is a circle among those editors, and the order then stays as it was.
+- **Turns.** An event starts as it was published, with its topic's order, and moves along it one editor at a time. A `turn` is queued only for the editor whose turn it is, and shows the fields as the editors before it left them.
+- **Late answers.** The broker takes an answer as coming from the name that its connection holds, and judges it by the clock. One that's late, out of turn or after a cancel is refused, and changes no event's fields or trail. Any other is refused only for its size, or because memory is short. No outcome shows a change by an editor whose verdict isn't `amended`.
+- **What an answer does.** An amendment sets and removes just the fields that it names, and is `passed` just if they were already so. A pass changes no field. A cancel ends the event, with its editor and reason. Nothing but an answer changes or cancels an event.
+- **Trails.** An outcome has all of its event's changes and verdicts, and replaying its trail on its original gives exactly its fields. Each change has the editor that made it, and the value that it replaced.
+- **Outcomes.** An event is never dropped without an outcome while the broker runs, and never has two. The same line is handed once to the outbox of the publisher and of each observer on the topic's list, and to no other.
+- **Conflicts.** Counting a trail adds one to each remembered pair in which one mod overwrote the other, and to no other pair. It gives a new conflict just when a pair's count reaches three.
 
-Those proofs are about src/order.stet, src/passage.stet, src/trail.stet and src/event.stet. The rest is only tested:
+The proofs begin at a request that has been parsed, and end at a line that's handed to an outbox. They're about calls that return, so they don't rule out a panic, or say that anything happens soon. They trust Stet's libraries to drop the changes of a request that's refused, and to tell whether two JSON values are equal.
 
-- That the broker gives those rules the right mod, topic and time, and reads and writes JSON faithfully.
-- That an amendment or a cancel does what it asked for, and that each change's `from` is right.
-- That every observer gets the same outcome once, and that a late, departed or stuck mod holds nobody up past its deadline.
-- Conflict reports and the limits.
+Only tested:
 
-The tests compare the code with plain models, run the server on a simulated network and clock, and run the built program at its largest sizes.
+- That JSON is read and written faithfully, that each request is carried out and gets one reply with the right reason, and that an outbox's lines reach its mod whole and in order.
+- Who is on a topic's list of observers, and whether an editor has left since an event was published.
+- That the timer runs, so that a late, departed or stuck mod holds nobody up past its deadline.
+- Which trails are counted for conflicts, which pairs and fields are remembered, who is told, and the `report`.
+- The limits, the goodbyes, and that a request doesn't copy the state of other mods, topics and events.
+
+The tests compare every message that the broker sends with those of a plain model, src/model.tests. They also run the server on a simulated network and clock, and run the built program at its largest sizes.
