@@ -154,6 +154,25 @@ test "a change costs no more in a busy broker than in a quiet one" {
   expect 0 < cost_of_adding_rows(500) <= quiet
 }
 
+// What the timer allocates when it next runs, after some events that were all answered at once.
+fn cost_of_timer_after(editor: Name, event_count: Int) -> Int {
+  for _ in 0..event_count {
+    send(editor, :publish(Publish { topic: "hit", fields: Map(), deadline_ms: 60_000 }))
+    event = shared_state.read(Bus, bus => bus.last_event)
+    send(editor, :pass(protocol.Pass { event }))
+  }
+
+  _ = receive(editor)
+  _ = tasks.sleep(60s)
+  sim.bytes_allocated(enforce_deadlines)
+}
+
+test "turns that were answered in time leave the timer nothing to catch up on" {
+  mods = join_editors(1)
+  quiet = cost_of_timer_after(mods[0], 1)
+  expect cost_of_timer_after(mods[0], 1000) <= quiet
+}
+
 fn rescue_events() {
   for id in shared_state.read(Bus, bus => bus.abandoned_events()) {
     shared_state.change(Bus, (bus, tx) => bus.rescue(edit tx, id))
