@@ -337,10 +337,29 @@ fn take_step(edit model: Model, step: Step) {
   }
 }
 
+// What the broker holds depends on who is there and what's open, and not on what came before.
+fn check_for_leftovers(model: Model) {
+  (mods, topics, open_events, open_counts, deadlines) = shared_state.read(
+    Bus,
+    bus => (
+      bus.mods.size(),
+      bus.topics.size(),
+      bus.open_events.size(),
+      bus.open_counts.size(),
+      bus.deadlines.size(),
+    ),
+  )
+
+  expect mods == model.inboxes.size and topics == model.topics().size
+  expect open_events == model.open_events().size and open_counts <= open_events
+  expect open_events <= deadlines <= 2 * open_events
+}
+
 fn compare(edit model: Model, steps: [Step]) {
   for step in steps {
     take_step(edit model, step)
     for mod in model.inboxes.keys() { expect receive(mod) == model.receive(mod) }
+    check_for_leftovers(model)
   }
 }
 

@@ -44,6 +44,8 @@ pub fn Model.leave(edit self, mod: Name) {
 
 pub fn Model.receive(edit self, mod: Name) -> List<Message> { replace(edit @inboxes[mod], []) }
 
+pub fn Model.topics(self) -> Set<Name> { Set.of(@members.map(member => member.asked.topic)) }
+
 pub fn Model.open_events(self) -> List<Int> { @events.keys().sorted() }
 
 pub fn Model.current_editor(self, id: Int) -> Name? { @events.get(id)?.waiting.first() }
