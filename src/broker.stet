@@ -40,7 +40,7 @@ pub type Broker {
   last_event: Int = 0,
   tally: Tally = Tally(),
 
-  // Each turn's deadline, with its event. One that was met stays until it reaches the front.
+  // Each turn's deadline, with its event. Up to half of them may be of turns that have ended.
   deadlines: PriorityQueue<(MonotonicTime, Int)> = PriorityQueue(),
 }
   claim @last_event >= 0
@@ -403,6 +403,19 @@ fn Broker.pass_on(edit self, edit tx: Tx, id: Int) {
 
   if deadline < @next_deadline() { tx.wake_all(deadline_moved_up) }
   @deadlines.push((deadline, id))
+  @drop_old_deadlines()
+}
+
+// Nothing can be taken from the middle of the queue, so it's rebuilt once most of it is out of
+// date.
+fn Broker.drop_old_deadlines(edit self) {
+  if @deadlines.size() > 2 * @open_events.size() { @deadlines = deadlines_of(@open_events) }
+}
+
+fn deadlines_of(events: Table<Int, Event>) -> PriorityQueue<(MonotonicTime, Int)> {
+  var deadlines = PriorityQueue<(MonotonicTime, Int)>()
+  events.each((id, event) => deadlines.push((event.passage.deadline, id)))
+  deadlines
 }
 
 fn Broker.is_abandoned(self, event: Event) -> Bool {
@@ -460,6 +473,7 @@ fn Broker.settle(edit self, edit tx: Tx, outcome: Outcome) {
   }
 
   @open_events.remove(outcome.event)
+  @drop_old_deadlines()
   @open_counts.at_to_edit(outcome.publisher) -= 1
   if @open_counts.at(outcome.publisher) == 0 { @open_counts.remove(outcome.publisher) }
 
