@@ -2,7 +2,7 @@
 // the mod that uses it.
 import json
 import tasks
-import server/scenarios { checkpoint, close, send_sigterm, wait, write_bytes }
+import server/scenarios { checkpoint, close, send_sigterm, wait, write_bytes, write_bytes_until }
 import ./protocol { Message, Outcome }
 
 const ok = `{"type":"ok"}`
@@ -375,6 +375,28 @@ test "an editor that leaves loses its turn at once, even if it comes back" with 
     wait(100ms)
     expect send("sword", pass) == [turn(10), ok]
     expect result_seen_by("game") == `{"damage":10} armor left, fire left, sword passed`
+  })
+}
+
+// It reads just the 64 KiB that have already arrived, so a longer backlog stays blocked.
+fn write_without_waiting(mod: Str, text: Str) { _ = write_bytes_until(mod, text, 0s, _ => true) }
+
+// Sends a mod outcomes of 120 KB each, which it leaves unread.
+fn leave_unread(mod: Str, outcome_count: Int) {
+  expect send(mod, observe_hits.replace("hit", "noise")).last()?.contains("subscribed") == true
+  large = publish_hit.replace("hit", "noise").replace("10", json.quote("x".repeat(60_000)))
+  join("noisy")
+  for _ in 0..outcome_count { _ = send("noisy", large) }
+}
+
+test "an editor that's dropped loses its turn at once, though it has messages unread"
+    with scenarios {
+  with_server(() => {
+    for mod in ["armor", "sword"] { join_editor(mod) }
+    start_hit()
+    leave_unread("armor", 4)
+    write_without_waiting("armor", "nonsense\n")
+    expect receive("sword") == [turn(10)]
   })
 }
 
