@@ -400,6 +400,30 @@ test "an editor that's dropped loses its turn at once, though it has messages un
   })
 }
 
+type Ending = closes | bad_line | long_line | falls_behind
+
+test "however a connection ends, its mod is out of its topics at once" with scenarios {
+  with_server(() => {
+    ending = each(Ending.all)
+    for mod in ["armor", "sword"] { join_editor(mod) }
+    join("game")
+    expect send("game", publish_hit.replace("5000", "60000")) == [published]
+
+    leave_unread("armor", if ending == :falls_behind { 150 } else { each(0, 4) })
+    match ending {
+      :closes => close("armor")
+      :bad_line => write_without_waiting("armor", "nonsense\n")
+      :long_line => write_without_waiting("armor", "x".repeat(65_540))
+      :falls_behind => {}
+    }
+
+    wait(1s)
+    expect send("sword", pass).last() == ok
+    expect result_seen_by("game") == `{"damage":10} armor left, sword passed`
+    expect send("sword", edit_hits()) == [subscribed(["sword"])]
+  })
+}
+
 test "an event outlives its publisher" with scenarios {
   with_server(() => {
     join_editor("armor")
