@@ -75,7 +75,7 @@ pub type Broker {
   }
 
   // Only a mod's own request or departure changes a topic's order.
-  claim every method except [handle, subscribe, unsubscribe, leave] {
+  claim every method except [handle, subscribe, unsubscribe, unsubscribe_all, leave] {
     every topic: Name { identical(@topics.get(topic), (old @topics).get(topic)) }
   }
 
@@ -128,14 +128,20 @@ pub fn Broker.join(edit self, edit tx: Tx, mod: Name) -> Bool {
   true
 }
 
-// This runs as a cleanup, which nothing retries, so it only removes rows. The events that were
-// waiting for the mod are left to `rescue`.
+// This and `leave` run as cleanups, which nothing retries, so they only remove rows. The events
+// that were waiting for the mod are left to `rescue`.
+pub fn Broker.unsubscribe_all(edit self, edit tx: Tx, mod: Name) {
+  claim before Broker.unsubscribe(_, _, leaver, _) { leaver == mod }
+
+  subscriptions = (@mods.get(mod) else return).subscriptions.keys()
+  for subscription in subscriptions { @unsubscribe(edit tx, mod, subscription) }
+}
+
 pub fn Broker.leave(edit self, edit tx: Tx, mod: Name) {
   claim before Broker.unsubscribe(_, _, leaver, _) { leaver == mod }
   claim if (old @mods).has(mod) { Outboxes.close(mod: mod) called }
 
-  subscriptions = (@mods.get(mod) else return).subscriptions.keys()
-  for subscription in subscriptions { @unsubscribe(edit tx, mod, subscription) }
+  @unsubscribe_all(edit tx, mod)
   @mods.remove(mod)
   @outboxes.close(mod)
 }

@@ -26,6 +26,14 @@ fn leave(mod: Name) {
   shared_state.change(Bus, (bus, tx) => bus.leave(edit tx, mod))
 }
 
+// A mod that's no longer heard is out of its topics at once, though its Session may last a few more
+// seconds while its outbox is written.
+unique type Hearing { mod: Name } cleanup unsubscribe_all(mod)
+
+fn unsubscribe_all(mod: Name) {
+  shared_state.change(Bus, (bus, tx) => bus.unsubscribe_all(edit tx, mod))
+}
+
 pub fn handle_connection(edit connection: listener.Connection) {
   // A bad line closes the connection, since the client may be speaking some other protocol.
   goodbye = converse(edit connection) catch json.Error(error) {
@@ -64,6 +72,7 @@ fn converse(edit connection: listener.Connection) -> Goodbye {
 }
 
 fn read_until_cut_off(edit connection: listener.Connection, mod: Name) {
+  _hearing = Hearing { mod }
   while not is_cut_off(mod) {
     connection.mark_idle()
     line =
