@@ -560,3 +560,20 @@ test "a mod that falls too far behind is told so, after whole lines with none mi
     join("slow")
   })
 }
+
+// Publishes events of 60 KB, all at once.
+fn publish_burst(count: Int) {
+  large_hit = publish_hit.replace("5000", "60000").replace("10", json.quote("x".repeat(60_000)))
+  join("game")
+  _ = exchange("game", "{large_hit}\n".repeat(count))
+}
+
+test "a mod that a burst leaves too far behind is cut off, though nothing follows the burst"
+    with scenarios {
+  with_server(() => {
+    join_observer("slow")
+    publish_burst(150)
+    wait(7s)
+    expect receive("slow").last()?.first_bytes(100) == goodbye("too_slow")
+  })
+}
