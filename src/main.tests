@@ -577,3 +577,20 @@ test "a mod that a burst leaves too far behind is cut off, though nothing follow
     expect receive("slow").last()?.first_bytes(100) == goodbye("too_slow")
   })
 }
+
+test "a mod is cut off just if it's past both limits, whatever it's sent and whatever follows"
+    with scenarios {
+  with_server(() => {
+    is_editor = each(false, true)
+    (megabytes, lag) = each((15, 7s), (18, 4s), (18, 7s))
+    if is_editor { join_editor("slow") } else { join_observer("slow") }
+
+    // A turn has the value once, and an outcome has it twice.
+    publish_burst(megabytes * 1000 / if is_editor { 60 } else { 120 })
+    wait(lag)
+    if each(false, true) { _ = send("game", publish_hit) }
+
+    is_cut_off = receive("slow").last() == goodbye("too_slow")
+    expect is_cut_off == (megabytes > 16 and lag > 5s)
+  })
+}
