@@ -1,10 +1,13 @@
-// Moves events on when their editors are late or have left. Each event gets a change of its own,
-// since one change to thousands of them would stall the broker, and might not fit in memory.
+// Moves events on when their editors are late or have left, and cuts off mods that have fallen too
+// far behind. Each event gets a change of its own, since one change to thousands of them would
+// stall the broker, and might not fit in memory.
 import shared_state
 import tasks
 import ./broker { Bus }
 
-pub fn run() { _ = tasks.all(enforce_deadlines, skip_departed_editors) }
+pub fn run() {
+  _ = tasks.all(enforce_deadlines, skip_departed_editors, cut_off_slow_mods)
+}
 
 fn enforce_deadlines() {
   while not tasks.is_canceled() {
@@ -30,11 +33,17 @@ fn skip_departed_editors() {
 
 fn departures() -> Int { shared_state.read(Bus, bus => bus.departures) }
 
+fn cut_off_slow_mods() {
+  while tasks.sleep(1s) is :woke {
+    keep_trying(() => shared_state.change(Bus, (bus, tx) => bus.cut_off_slow_mods(edit tx)))
+  }
+}
+
 // A change panics while memory is short, and outside `isolated` that would end the process.
 fn keep_trying(change: concurrent fn()) {
   while tasks.yield_now() {
     return tasks.isolated(change) catch why {
-      Log.line("couldn't move an event on: {why}")
+      Log.line("couldn't do background work: {why}")
       _ = tasks.sleep(1s)
       continue
     }

@@ -580,6 +580,7 @@ test "a mod that a burst leaves too far behind is cut off, though nothing follow
 
 test "a mod is cut off just if it's past both limits, whatever it's sent and whatever follows"
     with scenarios {
+  set_time_limit(120s)
   with_server(() => {
     is_editor = each(false, true)
     (megabytes, lag) = each((15, 7s), (18, 4s), (18, 7s))

@@ -41,15 +41,21 @@ pub fn Outboxes.send(edit self, edit tx: Tx, mod: Name, line: Frozen<Text>) {
   edit outbox = @by_mod.get_to_edit(mod) else return
   if outbox.is_cut_off { return }
 
+  outbox.queue.push_back(Queued { line, since: Clock.monotonic() })
+  outbox.backlog += line.value.size
+  tx.wake_all(notify_for(mod))
+}
+
+pub fn Outboxes.cut_off_slow_mods(edit self, edit tx: Tx) {
   now = Clock.monotonic()
-  if outbox.is_too_far_behind(now) {
-    outbox = Outbox { is_cut_off: true }
-    tx.wake_all(mod_cut_off)
-  } else {
-    outbox.queue.push_back(Queued { line, since: now })
-    outbox.backlog += line.value.size
-    tx.wake_all(notify_for(mod))
+  for mod in @by_mod.keys_where((_, outbox) => outbox.is_too_far_behind(now)) {
+    @cut_off(edit tx, mod)
   }
+}
+
+fn Outboxes.cut_off(edit self, edit tx: Tx, mod: Name) {
+  @by_mod.put(mod, Outbox { is_cut_off: true })
+  tx.wake_all(mod_cut_off)
 }
 
 pub fn Outboxes.has_lines(self, mod: Name) -> Bool { not @by_mod.at(mod).queue.is_empty() }

@@ -10,6 +10,12 @@ fn Outboxes.send_to_hud(edit self, line: Text) {
   @send(edit tx, "hud", Frozen.of(line))
 }
 
+fn Outboxes.check_after(edit self, time: Duration) {
+  _ = tasks.sleep(time)
+  var tx = Tx.for_test()
+  @cut_off_slow_mods(edit tx)
+}
+
 test "lines come out whole and in order" {
   var outboxes = outboxes_with(["one\n", "two\n", "three\n"])
   expect outboxes.take_batch("hud", 1) == "one\n"
@@ -22,22 +28,21 @@ test "a mod is cut off only if its backlog is both over 16 MiB and over 5 s old"
   size = each(16 << 20, (16 << 20) + 1)
   lag = each(4s, 6s)
   var outboxes = outboxes_with(["x".repeat(size)])
-  _ = tasks.sleep(lag)
-  outboxes.send_to_hud("next\n")
+  outboxes.check_after(lag)
   expect outboxes.is_cut_off("hud") == (size > 16 << 20 and lag > 5s)
 }
 
 test "what a mod has already read doesn't count toward its backlog" {
   var outboxes = outboxes_with(["x".repeat(17 << 20), "unread\n"])
   _ = outboxes.take_batch("hud", 1)
-  _ = tasks.sleep(6s)
+  outboxes.check_after(6s)
   outboxes.send_to_hud("next\n")
   expect outboxes.take_batch("hud", 100) == "unread\nnext\n"
 }
 
 test "a mod that has missed a line never gets a later one" {
   var outboxes = outboxes_with(["x".repeat(17 << 20)])
-  _ = tasks.sleep(6s)
-  for line in ["missed\n", "later\n"] { outboxes.send_to_hud(line) }
+  outboxes.check_after(6s)
+  outboxes.send_to_hud("later\n")
   expect outboxes.is_cut_off("hud") and not outboxes.has_lines("hud")
 }
