@@ -44,9 +44,12 @@ fn Mod.subscribe(edit self, topic: Str, role: Str, after: List<Text> = []) {
   _ = @next("subscribed")
 }
 
-fn Mod.publish(edit self, topic: Str, text: Str) {
+fn Mod.publish(edit self, topic: Str, text: Str, deadline_ms: Int = 60_000) {
   @send(
-    message("publish").put("topic", topic).put("deadline_ms", 60_000).raw("fields", fields(text))
+    message("publish")
+      .put("topic", topic)
+      .put("deadline_ms", deadline_ms)
+      .raw("fields", fields(text))
   )
 }
 
@@ -134,6 +137,30 @@ fn run_out_of_memory(port: net.Port) {
   game.check_next_outcome(text)
 }
 
+// Each editor that hangs is sent a copy of every event, and together those wouldn't fit in memory.
+fn run_hung_editors(port: net.Port) {
+  text = "x".repeat(65_400)
+  var editors = List<Mod>(), game = Mod(port, "game")
+  for i in 0..8 {
+    editors.push(Mod(port, "hung-{i}"))
+    editors[i].subscribe("hit", "editor")
+  }
+
+  for _ in 0..300 { game.publish("hit", text, deadline_ms: 500) }
+  check_in_time(8 * 500ms, () => {
+    for _ in 0..300 { game.check_next_outcome(text) }
+  })
+}
+
+// It allows 10 s more, for a busy machine.
+fn check_in_time<E>(due: Duration, work: fn() fails E) {
+  result = tasks.within(due + 10s, () => work() catch e {
+    if not tasks.is_canceled() { fail e }
+  })
+
+  if result is :cut_short(_) { panic("an event was held up past its deadlines") }
+}
+
 // Mods connect until one is turned away, which mustn't cost any other its place.
 fn run_out_of_connections(port: net.Port) {
   var mods = List<Mod>()
@@ -173,5 +200,6 @@ fn main() {
   run_broker("1G", run_longest_line_of_editors)
   run_broker("1G", run_largest_burst)
   run_broker("128M", run_out_of_memory)
+  run_broker("128M", run_hung_editors)
   run_broker("64M", run_out_of_connections)
 }
