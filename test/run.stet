@@ -161,6 +161,47 @@ fn check_in_time<E>(due: Duration, work: fn() fails E) {
   if result is :cut_short(_) { panic("an event was held up past its deadlines") }
 }
 
+// Whatever `pile_up` leaves unread, the mods of other topics carry on, and a new one can join.
+fn run_beside_bystanders<E>(port: net.Port, pile_up: fn(net.Port) fails E) {
+  var shop = Mod(port, "shop"), haggler = Mod(port, "haggler")
+  haggler.subscribe("price", "editor")
+  shop.publish("price", "answered")
+  answered = haggler.next("turn").at("event").int()
+  shop.publish("price", "ignored", deadline_ms: 2000)
+  _ = haggler.next("turn")
+
+  pile_up(port)
+  check_in_time(2s, () => shop.check_next_outcome("ignored"))
+  haggler.send(message("pass").put("event", answered))
+  shop.check_next_outcome("answered")
+  _ = Mod(port, "newcomer")
+}
+
+// Requests that are served however short memory is, until the broker hangs up.
+fn pile_up_replies(port: net.Port) {
+  var flood = Mod(port, "flood")
+  requests = (message("pass").put("event", 0).finish() + "\n").repeat(1000)
+  for _ in 0..10_000 {
+    if Net.write(flood.socket.id(), requests) is not :sent { return }
+  }
+
+  panic("a mod that reads nothing was never dropped")
+}
+
+// Outcomes until no more events are taken, and then replies on top.
+fn pile_up_outcomes(port: net.Port) {
+  var stuck = Mod(port, "stuck"), game = Mod(port, "game")
+  stuck.subscribe("hit", "observer")
+  text = "x".repeat(65_400)
+  for _ in 0..1000 {
+    game.publish("hit", text)
+    if game.connection.read_line(256).contains("out_of_memory") { break }
+    game.check_next_outcome(text)
+  }
+
+  pile_up_replies(port)
+}
+
 // Mods connect until one is turned away, which mustn't cost any other its place.
 fn run_out_of_connections(port: net.Port) {
   var mods = List<Mod>()
@@ -186,20 +227,33 @@ fn run_broker<E>(memory: Setting, scenario: fn(net.Port) fails E) {
   limit = exec.EnvVar { name: "STET_MEMORY", value: memory }
   :started(server) = exec.start(command, exec.Start {
     output: :pipe,
-    error: :inherit,
+    error: :pipe,
     settings: [limit],
   }) else panic("the server didn't start")
 
   if Exec.stream(server, :output)?.next() is none { panic("the server didn't start") }
 
-  scenario(port)
+  log = Exec.stream(server, :error) else panic("the server has no log")
+  tasks.cancel_when(() => scenario(port), () => watch_for_panics(log))
   if exec.stop(server, :term, 10s) is not :exited(0) { panic("the server didn't stop cleanly") }
+}
+
+// A panic costs some mod its connection, or some event its deadline, so no input may cause one.
+fn watch_for_panics(log: net.ConnId) {
+  var lines = listener.wrap_outgoing(log, forever)
+  loop {
+    line = (lines.read_line(1 << 20) catch _ { return }).utf8_lossy()
+    Log.line("the broker logged {line}")
+    if line.contains("task stopped") { panic("the broker panicked") }
+  }
 }
 
 fn main() {
   run_broker("1G", run_longest_line_of_editors)
   run_broker("1G", run_largest_burst)
   run_broker("128M", run_out_of_memory)
-  run_broker("128M", run_hung_editors)
+  run_broker("64M", port => run_beside_bystanders(port, pile_up_replies))
+  run_broker("128M", port => run_beside_bystanders(port, pile_up_outcomes))
+  run_broker("128M", port => run_beside_bystanders(port, run_hung_editors))
   run_broker("64M", run_out_of_connections)
 }
