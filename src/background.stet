@@ -4,6 +4,7 @@
 import shared_state
 import tasks
 import ./broker { Bus }
+import ./memory
 
 pub fn run() {
   _ = tasks.all(enforce_deadlines, skip_departed_editors, cut_off_slow_mods)
@@ -14,7 +15,7 @@ fn enforce_deadlines() {
     due = next_deadline()
     time_left = due - Clock.monotonic()
     if not broker.deadline_moved_up.wait_until(time_left, () => next_deadline() < due) {
-      keep_trying(() => shared_state.change(Bus, (bus, tx) => bus.expire_turn(edit tx)))
+      keep_trying(() => memory.change((bus, tx) => bus.expire_turn(edit tx)))
     }
   }
 }
@@ -26,7 +27,7 @@ fn skip_departed_editors() {
   while not tasks.is_canceled() and broker.editor_left.wait_until(() => departures() > seen) {
     seen = departures()
     for id in shared_state.read(Bus, bus => bus.abandoned_events()) {
-      keep_trying(() => shared_state.change(Bus, (bus, tx) => bus.rescue(edit tx, id)))
+      keep_trying(() => memory.change((bus, tx) => bus.rescue(edit tx, id)))
     }
   }
 }
@@ -35,7 +36,7 @@ fn departures() -> Int { shared_state.read(Bus, bus => bus.departures) }
 
 fn cut_off_slow_mods() {
   while tasks.sleep(1s) is :woke {
-    keep_trying(() => shared_state.change(Bus, (bus, tx) => bus.cut_off_slow_mods(edit tx)))
+    keep_trying(() => memory.change((bus, tx) => bus.cut_off_slow_mods(edit tx)))
   }
 }
 

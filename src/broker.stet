@@ -210,6 +210,10 @@ pub fn Broker.take_batch(edit self, mod: Name, size: Int) -> Text {
 
 pub fn Broker.cut_off_slow_mods(edit self, edit tx: Tx) { @outboxes.cut_off_slow_mods(edit tx) }
 
+pub fn Broker.cut_off_furthest_behind(edit self, edit tx: Tx) -> Bool {
+  @outboxes.cut_off_furthest_behind(edit tx)
+}
+
 fn Broker.subscribe(edit self, edit tx: Tx, mod: Name, request: Subscribe) {
   // What a mod declares is what its topic's order honors, and no other editor is lost.
   claim if succeeds and request.role == :editor {

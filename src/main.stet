@@ -5,10 +5,12 @@
 
 import cli
 import net
+import shared_state
 import tasks
 import server/listener
 import ./background
 import ./broker { Broker, Bus }
+import ./memory
 import ./outbox { Outboxes }
 import ./passage { Passage }
 import ./talk
@@ -21,6 +23,9 @@ claim never uses Passage.skip except [Broker.pass_on]
 claim never uses Broker.settle except [Broker.pass_on]
 claim never uses Broker.announce except [Broker.settle]
 claim never uses Outboxes.send except [Broker.tell, Broker.announce]
+
+// No change is made before there's room for it.
+claim never uses shared_state.change except [memory.change]
 
 data Options is cli.Cli {
   listen: net.Address,  // where the game and its mods connect

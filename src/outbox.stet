@@ -4,10 +4,13 @@ import shared_state { Queue, Table, Tx, Visitor }
 import tasks
 import ./name { Name }
 
-// A mod is cut off only when it's past both limits, since one change can queue a burst of any size
-// before even a fast reader gets to run.
+// While there's memory to spare, a mod is cut off only when it's past both limits, since one change
+// can queue a burst of any size before even a fast reader gets to run.
 const max_backlog = 16 << 20
 const max_lag = 5s
+
+// A mod with no more than this unread isn't what's filling memory.
+const harmless_backlog = 64 << 10
 
 const line_added = tasks.Notify.new()
 pub const mod_cut_off: tasks.Notify = tasks.Notify.new()
@@ -51,6 +54,14 @@ pub fn Outboxes.cut_off_slow_mods(edit self, edit tx: Tx) {
   for mod in @by_mod.keys_where((_, outbox) => outbox.is_too_far_behind(now)) {
     @cut_off(edit tx, mod)
   }
+}
+
+// Cuts off the mod with the most unread. Returns false if none has enough to matter.
+pub fn Outboxes.cut_off_furthest_behind(edit self, edit tx: Tx) -> Bool {
+  behind = @by_mod.keys_where((_, outbox) => outbox.backlog > harmless_backlog)
+  furthest = behind.max_by(mod => @by_mod.at(mod).backlog) else return false
+  @cut_off(edit tx, furthest)
+  true
 }
 
 fn Outboxes.cut_off(edit self, edit tx: Tx, mod: Name) {

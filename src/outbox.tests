@@ -46,3 +46,18 @@ test "a mod that has missed a line never gets a later one" {
   outboxes.send_to_hud("later\n")
   expect outboxes.is_cut_off("hud") and not outboxes.has_lines("hud")
 }
+
+test "to free memory, mods are cut off from the furthest behind, down to 64 KiB" {
+  var outboxes = Outboxes(), tx = Tx.for_test()
+  mods: List<Name> = ["hud", "log", "map"]
+  for at, size in [(64 << 10) + 1, 1 << 20, 64 << 10] {
+    outboxes.open(mods[at])
+    outboxes.send(edit tx, mods[at], Frozen.of("x".repeat(size)))
+  }
+
+  expect outboxes.cut_off_furthest_behind(edit tx)
+  expect mods.filter(mod => outboxes.is_cut_off(mod)) == ["log"]
+  expect outboxes.cut_off_furthest_behind(edit tx)
+  expect not outboxes.cut_off_furthest_behind(edit tx)
+  expect mods.filter(mod => outboxes.is_cut_off(mod)) == ["hud", "log"]
+}

@@ -6,6 +6,7 @@ import tasks
 import server/config
 import server/listener
 import ./broker { Broker, Bus }
+import ./memory
 import ./name { Name }
 import ./outbox
 import ./protocol { Goodbye, GoodbyeReason, Message, Refusal, Request, max_line_size }
@@ -22,16 +23,14 @@ pub const options: listener.Options = listener.Options {
 // However a connection ends, its Session is dropped, and so the mod leaves.
 unique type Session { mod: Name } cleanup leave(mod)
 
-fn leave(mod: Name) {
-  shared_state.change(Bus, (bus, tx) => bus.leave(edit tx, mod))
-}
+fn leave(mod: Name) { memory.change((bus, tx) => bus.leave(edit tx, mod)) }
 
 // A mod that's no longer heard is out of its topics at once, though its Session may last a few more
 // seconds while its outbox is written.
 unique type Hearing { mod: Name } cleanup unsubscribe_all(mod)
 
 fn unsubscribe_all(mod: Name) {
-  shared_state.change(Bus, (bus, tx) => bus.unsubscribe_all(edit tx, mod))
+  memory.change((bus, tx) => bus.unsubscribe_all(edit tx, mod))
 }
 
 pub fn handle_connection(edit connection: listener.Connection) {
@@ -54,7 +53,7 @@ fn converse(edit connection: listener.Connection) -> Goodbye {
   connection.mark_idle()
   :hello(hello) = protocol.parse_request(connection.read_line(max_line_size))
     else return Goodbye { reason: :bad_request, detail: "the first message must be hello" }
-  if not shared_state.change(Bus, (bus, tx) => bus.join(edit tx, hello.name)) {
+  if not memory.change((bus, tx) => bus.join(edit tx, hello.name)) {
     return Goodbye { reason: :name_taken }
   }
 
@@ -88,7 +87,7 @@ fn is_cut_off(mod: Name) -> Bool { shared_state.read(Bus, bus => bus.outboxes.is
 fn write_outbox(socket: net.ConnId, mod: Name) {
   line_added = outbox.notify_for(mod)
   while line_added.wait_until(() => shared_state.read(Bus, bus => bus.outboxes.has_lines(mod))) {
-    batch = shared_state.change(Bus, (bus, _) => bus.take_batch(mod, batch_size))
+    batch = memory.change((bus, _) => bus.take_batch(mod, batch_size))
     if as_cleanup(() => Net.write(socket, batch)) is not :sent { return }
   }
 }
@@ -98,13 +97,13 @@ fn handle_request(mod: Name, request: Request) {
     return refuse(mod, Refusal { reason: :out_of_memory })
   }
 
-  shared_state.change(Bus, (bus, tx) => bus.handle(edit tx, mod, request)) catch refusal {
+  memory.change((bus, tx) => bus.handle(edit tx, mod, request)) catch refusal {
     refuse(mod, refusal)
   }
 }
 
 fn refuse(mod: Name, refusal: Refusal) {
-  shared_state.change(Bus, (bus, tx) => bus.tell(edit tx, mod, :refused(refusal)))
+  memory.change((bus, tx) => bus.tell(edit tx, mod, :refused(refusal)))
 }
 
 pub fn send_goodbye(socket: net.Conn, end: listener.EndReason) {

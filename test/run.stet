@@ -170,22 +170,29 @@ fn run_beside_bystanders<E>(port: net.Port, pile_up: fn(net.Port) fails E) {
   shop.publish("price", "ignored", deadline_ms: 2000)
   _ = haggler.next("turn")
 
+  // This one is behind too, but by less.
+  var hud = Mod(port, "hud")
+  news = "x".repeat(65_400)
+  for _ in 0..20 { hud.publish("news", news) }
+
   pile_up(port)
+  for _ in 0..20 { hud.check_next_outcome(news) }
   check_in_time(2s, () => shop.check_next_outcome("ignored"))
   haggler.send(message("pass").put("event", answered))
   shop.check_next_outcome("answered")
   _ = Mod(port, "newcomer")
 }
 
-// Requests that are served however short memory is, until the broker hangs up.
+// Requests that are served however short memory is, and whose replies wouldn't all fit.
 fn pile_up_replies(port: net.Port) {
   var flood = Mod(port, "flood")
   requests = (message("pass").put("event", 0).finish() + "\n").repeat(1000)
-  for _ in 0..10_000 {
-    if Net.write(flood.socket.id(), requests) is not :sent { return }
+  for _ in 0..3000 {
+    if Net.write(flood.socket.id(), requests) is not :sent { break }
   }
 
-  panic("a mod that reads nothing was never dropped")
+  // Writes can succeed after it's dropped, since the listener discards them. But its name is free.
+  _ = Mod(port, "flood")
 }
 
 // Outcomes until no more events are taken, and then replies on top.
