@@ -79,7 +79,8 @@ pub type Broker {
     every topic: Name { identical(@topics.get(topic), (old @topics).get(topic)) }
   }
 
-// Whether an event that's still open has the trail that it had earlier, and no new cancel.
+// Whether an event that's still open has the trail that it had earlier, and no new cancel. It may
+// have moved on to later editors, but never back, and no turn has been given more time.
 spec fn Broker.leaves_event_alone(self, earlier: Broker, id: Int) -> Bool {
   event = @open_events.get(id) else return true
   was = earlier.open_events.get(id) else return false
@@ -88,6 +89,12 @@ spec fn Broker.leaves_event_alone(self, earlier: Broker, id: Int) -> Bool {
     and event.passage.editors == was.passage.editors
     and event.passage.cancellation == was.passage.cancellation
     and identical(event.passage.trail, was.passage.trail)
+    and event.passage.turn_length == was.passage.turn_length
+    and if event.passage.verdicts.size == was.passage.verdicts.size {
+      event.passage.deadline == was.passage.deadline
+    } else {
+      event.passage.verdicts.size > was.passage.verdicts.size
+    }
 }
 
 spec fn Broker.editors_of(self, topic: Name) -> [Frozen<Editor>] {
@@ -482,6 +489,12 @@ fn Broker.settle(edit self, edit tx: Tx, outcome: Outcome) {
         and others == [outcome.publisher]
         and identical(broker.topics, old @topics)
     }
+  }
+
+  // Its trail is counted for conflicts once, unless it was canceled.
+  claim Tally.record.calls.size == Int(outcome.canceled is none)
+  claim before Tally.record(_, topic, changes) {
+    topic == outcome.topic and changes == outcome.trail
   }
 
   @open_events.remove(outcome.event)

@@ -67,6 +67,12 @@ pub fn Tally.record(edit self, topic: Name, changes: [Change]) -> List<Conflict>
         == (old self).events_of(rivalry) + Int(rivalry.shows_in(topic, changes))
   }
 
+  // No pair is forgotten while there's room for it.
+  claim every rivalry: Rivalry {
+    is_known = (old @by_rivalry).has(rivalry) or rivalry.shows_in(topic, changes)
+    not is_known or @by_rivalry.has(rivalry) or @stalest_first.size() >= 4096
+  }
+
   // A conflict is new just when it shows for the third time.
   claim every rivalry: Rivalry {
     result.count(conflict => conflict.rivalry() == rivalry)
@@ -104,6 +110,11 @@ pub fn Tally.record(edit self, topic: Name, changes: [Change]) -> List<Conflict>
   while @stalest_first.size() > max_rivalries and @stalest_first.pop_front() is some(stale) {
     invariant every one: Rivalry {
       not @by_rivalry.has(one) or @events_of(one) == (old self).events_of(one) + Int(shown.has(one))
+    }
+
+    invariant every one: Rivalry {
+      is_known = (old @by_rivalry).has(one) or shown.has(one)
+      not is_known or @by_rivalry.has(one) or @stalest_first.size() >= max_rivalries
     }
 
     @by_rivalry.remove(stale)

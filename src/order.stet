@@ -87,6 +87,11 @@ pub proof fn each_mod_runs_where_it_asked(lineup: Lineup, mine: Size, theirs: Si
   require mine < lineup.editors.size and theirs < lineup.editors.size
   claim if lineup.editors[mine].before.has(lineup.names()[theirs]) { mine < theirs }
   claim if lineup.editors[mine].after.has(lineup.names()[theirs]) { theirs < mine }
+
+  // That goes for two editors on either side of a mod that isn't there, too.
+  claim every third in lineup.editors[mine].before {
+    if lineup.editors[theirs].after.has(third) { mine < theirs }
+  }
 }
 
 // Takes the editors in turn, and places each one after first placing those that must precede it.
