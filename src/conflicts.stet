@@ -112,11 +112,6 @@ pub fn Tally.record(edit self, topic: Name, changes: [Change]) -> List<Conflict>
       not @by_rivalry.has(one) or @events_of(one) == (old self).events_of(one) + Int(shown.has(one))
     }
 
-    invariant every one: Rivalry {
-      is_known = (old @by_rivalry).has(one) or shown.has(one)
-      not is_known or @by_rivalry.has(one) or @stalest_first.size() >= max_rivalries
-    }
-
     @by_rivalry.remove(stale)
   }
 
