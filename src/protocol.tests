@@ -31,3 +31,12 @@ test "when memory is short, a mod can still join, leave and end its turn" {
 
   expect not parse_request(line).needs_memory()
 }
+
+test "any JSON value goes out as it came in, on one line" (sample: json.Sample) {
+  value = json.encode(sample.tree())
+  request = publish(`{"value":` + " \r\t{value}\r }")
+  turn = Turn { event: 1, topic: "hit", publisher: "game", fields: request.fields, deadline_ms: 1 }
+  line = Message.turn(turn).line()
+  expect line.count("\n") == 1 and line.ends_with("\n") and not line.contains("\r")
+  expect json.normalize(json.parse(line).at("fields").at("value").json()) == json.normalize(value)
+}
