@@ -72,19 +72,20 @@ A **`goodbye`** ends the connection. Its `reason` is `bad_request` (with a `deta
 | 1024 subscriptions for a mod | `too_many_subscriptions` |
 | 1024 unsettled events for a publisher | `too_many_events` |
 | 70% of the machine's memory, or of `STET_MEMORY` if that's set, as in `STET_MEMORY=1G` | `out_of_memory` |
-| Unread messages that are both over 16 MiB and over 5 s old | `too_slow` |
+| Unread messages that are both over 16 MiB and over 5 s old, checked every second | `too_slow` |
+| 72% of that memory, for the mod with the most unread, if that's over 64 KiB | `too_slow` |
 
 ## What's proved, and what's tested
 
 Proved, for every input:
 
-- **Order.** A topic's order honors every `before` and `after` that its editors sent, and a new declaration neither loses nor repeats an editor. So no circle is ever accepted. A declaration is refused as circular only if there really is a circle among those editors, and the order then stays as it was.
+- **Order.** A topic's order honors every `before` and `after` that its editors sent, even around a mod that's absent, and a new declaration neither loses nor repeats an editor. So no circle is ever accepted. A declaration is refused as circular only if there really is a circle among those editors, and the order then stays as it was.
 - **Turns.** An event starts as it was published, with its topic's order, and moves along it one editor at a time. A `turn` is queued only for the editor whose turn it is, and shows the fields as the editors before it left them.
 - **Late answers.** The broker takes an answer as coming from the name that its connection holds, and judges it by the clock. One that's late, out of turn or after a cancel is refused, and changes no event's fields or trail. Any other is refused only for its size, or because memory is short. No outcome shows a change by an editor whose verdict isn't `amended`.
-- **What an answer does.** An amendment sets and removes just the fields that it names, and is `passed` just if they were already so. A pass changes no field. A cancel ends the event, with its editor and reason. Nothing but an answer changes or cancels an event.
+- **What an answer does.** An amendment sets and removes just the fields that it names, and is `passed` just if they were already so. A pass changes no field. A cancel ends the event, with its editor and reason. Nothing but an answer changes or cancels an event, and no turn is repeated or given more time.
 - **Trails.** An outcome has all of its event's changes and verdicts, and replaying its trail on its original gives exactly its fields. Each change has the editor that made it, and the value that it replaced.
 - **Outcomes.** An event is never dropped without an outcome while the broker runs, and never has two. The same line is handed once to the outbox of the publisher and of each observer on the topic's list, and to no other.
-- **Conflicts.** Counting a trail adds one to each remembered pair in which one mod overwrote the other, and to no other pair. It gives a new conflict just when a pair's count reaches three.
+- **Conflicts.** Each event's trail is counted once, unless it was canceled. That adds one to each remembered pair in which one mod overwrote the other, and to no other pair. It gives a new conflict just when a pair's count reaches three. No pair is forgotten until the list of recent ones has 4096.
 
 The proofs begin at a request that has been parsed, and end at a line that's handed to an outbox. They're about calls that return, so they don't rule out a panic, or say that anything happens soon. They trust Stet's libraries to drop the changes of a request that's refused, and to tell whether two JSON values are equal.
 
@@ -93,7 +94,8 @@ Only tested:
 - That JSON is read and written faithfully, that each request is carried out and gets one reply with the right reason, and that an outbox's lines reach its mod whole and in order.
 - Who is on a topic's list of observers, and whether an editor has left since an event was published.
 - That the timer runs, so that a late, departed or stuck mod holds nobody up past its deadline.
-- Which trails are counted for conflicts, which pairs and fields are remembered, who is told, and the `report`.
+- Which pairs are on that list, which fields are remembered, who is told of a conflict, and the `report`.
+- That unread messages and ended turns can't use up the memory that other mods need.
 - The limits, the goodbyes, and that a request doesn't copy the state of other mods, topics and events.
 
 The tests compare every message that the broker sends with those of a plain model, src/model.tests. They also run the server on a simulated network and clock, and run the built program at its largest sizes.
