@@ -185,14 +185,31 @@ fn run_beside_bystanders<E>(port: net.Port, pile_up: fn(net.Port) fails E) {
 
 // Requests that are served however short memory is, and whose replies wouldn't all fit.
 fn pile_up_replies(port: net.Port) {
-  var flood = Mod(port, "flood")
+  flood = Mod(port, "flood")
   requests = (message("pass").put("event", 0).finish() + "\n").repeat(1000)
-  for _ in 0..3000 {
-    if Net.write(flood.socket.id(), requests) is not :sent { break }
+  socket = flood.socket.id()
+
+  // Its writes may succeed, fail or block once it's dropped, so they don't tell us when that is.
+  tasks.cancel_when(
+    () => wait_until_dropped(port, "flood"),
+    () => {
+      for _ in 0..3000 {
+        if Net.write(socket, requests) is not :sent { break }
+      }
+
+      _ = tasks.sleep(forever)
+    },
+  )
+}
+
+fn wait_until_dropped(port: net.Port, name: Str) {
+  for _ in 0..100 {
+    var probe = say_hello(port, name)
+    if probe.connection.read_line(256).utf8_lossy() == `{"type":"ok"}` { return }
+    _ = tasks.sleep(250ms)
   }
 
-  // Writes can succeed after it's dropped, since the listener discards them. But its name is free.
-  _ = Mod(port, "flood")
+  panic("a mod that reads nothing was never dropped")
 }
 
 // Outcomes until no more events are taken, and then replies on top.
