@@ -1,0 +1,47 @@
+// A decimal number that's held exactly, and how it's read from JSON and written to it.
+import big { Integer }
+import json { Number, RawJson }
+
+pub const max_decimals = 40
+const max_whole_digits = 15
+
+// `units` counts in the 40th decimal.
+pub data Amount { units: Integer }
+
+// Returns none for a number that's out of range, or that has a nonzero digit beyond its 40th
+// decimal. Neither is worked out, so 1e999999999 takes no longer than 1.
+pub fn Amount.read(number: Number) -> Amount? {
+  (mantissa, written_exponent) = shortest_spelling(number).cut('e')
+  exponent = try (written_exponent else "0").to_int()
+  if exponent < -max_decimals or exponent >= max_whole_digits { return none }
+
+  (whole, written_fraction) = mantissa.cut('.')
+  fraction = written_fraction else ""
+  decimals = fraction.size - exponent
+  if decimals > max_decimals { return none }
+
+  digits = Integer.parse_decimal("{whole}{fraction}") else panic("a number is made of digits")
+  amount = Amount { units: digits.mul(power_of_ten(max_decimals - decimals)) }
+  if amount.is_in_range() { amount } else { none }
+}
+
+// It has no trailing zeros after the point, and no more than 21 digits before it.
+pub fn shortest_spelling(number: Number) -> Text {
+  json.normalize(number.source) catch _ { panic("a Number holds valid JSON") }
+}
+
+// Has no exponent, no trailing zeros after the point, and no minus on zero.
+pub fn Amount.written(self) -> RawJson {
+  sign = if @units.negative { "-" } else { "" }
+  digits = @units.magnitude.decimal().pad_start(max_decimals + 1, '0')
+  point = digits.size - max_decimals
+  fraction = ".{digits[point..]}".trim_chars("0").trim_suffix(".")
+  RawJson.read_json("{sign}{digits[..point]}{fraction}") else panic("that's a JSON number")
+}
+
+// Whether it's less than 10^15 in magnitude.
+pub fn Amount.is_in_range(self) -> Bool {
+  @units.magnitude.compare(power_of_ten(max_whole_digits + max_decimals).magnitude) < 0
+}
+
+pub fn power_of_ten(exponent: Size) -> Integer { Integer.from_int(10).pow(exponent) }
