@@ -2,11 +2,13 @@
 import big { Integer }
 import json { Number, RawJson }
 
-pub const max_decimals = 40
+const max_decimals = 40
 const max_whole_digits = 15
 
 // `units` counts in the 40th decimal.
 pub data Amount { units: Integer }
+
+pub type Places = Int where 0 <= it <= 9
 
 // Returns none for a number that's out of range, or that has a nonzero digit beyond its 40th
 // decimal. Neither is worked out, so 1e999999999 takes no longer than 1.
@@ -44,4 +46,15 @@ pub fn Amount.is_in_range(self) -> Bool {
   @units.magnitude.compare(power_of_ten(max_whole_digits + max_decimals).magnitude) < 0
 }
 
-pub fn power_of_ten(exponent: Size) -> Integer { Integer.from_int(10).pow(exponent) }
+pub fn Amount.is_below(self, other: Amount) -> Bool { @units.compare(other.units) < 0 }
+
+// Multiplies and adds exactly, and only then rounds, with halves away from zero.
+pub fn Amount.times_plus(self, times: Amount, plus: Amount, places: Places) -> Amount {
+  // A product counts in the 80th decimal.
+  exact = @units.mul(times.units).add(plus.units.mul(power_of_ten(max_decimals)))
+  rounded = exact.div_rounded(power_of_ten(2 * max_decimals - places), :half_up)
+    else panic("a power of ten isn't zero")
+  Amount { units: rounded.mul(power_of_ten(max_decimals - places)) }
+}
+
+fn power_of_ten(exponent: Size) -> Integer { Integer.from_int(10).pow(exponent) }
