@@ -7,12 +7,12 @@ import ./event { Event }
 import ./name { Name }
 import ./order { Editor, Lineup }
 import ./outbox { Outboxes }
-import ./passage { Answer, Passage }
+import ./passage { Answer, AnswerError, Passage }
 import ./protocol {
   Message, Outcome, Publish, Published, Refusal, Report, Request, Subscribe, Subscribed,
   Subscription,
 }
-import ./trail { Trail }
+import ./trail { AdjustError, Trail }
 
 const max_subscriptions = 1024  // for each mod
 const max_open_events = 1024    // for each publisher
@@ -190,7 +190,8 @@ pub fn Broker.handle(edit self, edit tx: Tx, mod: Name, request: Request) fails 
     }
     :publish(publish) => @publish(edit tx, mod, publish)
     :pass(pass) => @answer(edit tx, mod, pass.event, :pass)
-    :amend(amend) => @answer(edit tx, mod, amend.event, :amend(amend.set, amend.remove))
+    :amend(amend) =>
+      @answer(edit tx, mod, amend.event, :amend(amend.set, amend.adjust, amend.remove))
     :cancel(cancel) => @answer(edit tx, mod, cancel.event, :cancel(cancel.reason))
     :report => @tell(edit tx, mod, :report(Report { conflicts: @tally.report() }))
   }
@@ -341,9 +342,10 @@ fn Broker.answer(edit self, edit tx: Tx, mod: Name, id: Int, answer: Answer) {
 
   claim every other in 1..=old @last_event { other == id or @leaves_event_alone(old self, other) }
 
-  // Any other is refused only for its size.
+  // Any other is refused only for its size, or for an adjustment that can't be made.
   claim if fails Refusal(refusal) and (old self).is_turn_of(mod, id) {
     refusal.reason is :event_too_large | :trail_too_long
+      or not answer.fits((old @open_events).at(id).passage.trail)
       or any Clock.monotonic() returned now { now >= (old @open_events).at(id).passage.deadline }
   }
 
@@ -364,11 +366,11 @@ fn Broker.answer(edit self, edit tx: Tx, mod: Name, id: Int, answer: Answer) {
   edit event = @open_events.get_to_edit(id)
     else fail Refusal { reason: if was_published { :too_late } else { :not_your_turn } }
   event.passage.answer(mod, answer, Clock.monotonic()) catch error {
-    fail Refusal {
-      reason: match error {
-        :too_late => :too_late
-        :not_your_turn => :not_your_turn
-      },
+    fail match error {
+      AnswerError(:too_late) => Refusal { reason: :too_late }
+      AnswerError(:not_your_turn) => Refusal { reason: :not_your_turn }
+      AdjustError { field, misfit: :not_a_number } => Refusal { reason: :not_a_number, field }
+      AdjustError { field, misfit: :out_of_range } => Refusal { reason: :out_of_range, field }
     }
   }
 

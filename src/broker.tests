@@ -1,6 +1,7 @@
 // These tests call the broker with no network, and otherwise as a connection does.
 import json
 import sim
+import ./adjustment { Adjustment }
 import ./model { Model }
 
 with Bus = new()
@@ -94,6 +95,43 @@ test "a trail holds 4096 changes, or 1 MiB" {
   }
 
   expect send(mods[16], amend_first(filled(1, ""))) fails Refusal { reason: :trail_too_long, .. }
+}
+
+// Adds 1 to a field of the first event, with a `by` of this many bytes.
+fn add_one(size: Int) -> Request {
+  by = `{"plus":1.` + "0".repeat(size - `{"plus":1.}`.size) + `}`
+  protocol.parse_request(`{"type":"amend","event":1,"adjust":{"hp":` + by + `}}`)
+}
+
+test "a change's `by` counts toward the trail's 1 MiB, and an amendment over that changes nothing" {
+  mods = join_editors(17)
+  join("game")
+  send("game", hit(json.decode<trail.Fields>(`{"hp":10}`)))
+  for mod in mods[..16] { send(mod, add_one(65_000)) }
+
+  // Each `from` and `to` has two digits.
+  room = (1 << 20) - 16 * 65_000 - 17 * 4
+  expect send(mods[16], add_one(room + 1)) fails Refusal {
+    reason: :trail_too_long,
+    field: none,
+    ..,
+  }
+
+  send(mods[16], add_one(room))
+  expect receive("game") is [:published(_), :outcome(outcome)]
+    and json.encode(outcome.fields) == `{"hp":27}`
+}
+
+test "an adjustment can make an event too large, which is checked after the adjustment itself" {
+  mods = join_editors(1)
+  join("game")
+  var fields = filled(1, "x".repeat(65_533))
+  fields["hp"] = json.encode_raw(9)
+  send("game", hit(fields))
+  expect send(mods[0], add_one(12)) fails Refusal { reason: :event_too_large, field: none, .. }
+
+  both = `{"type":"amend","event":1,"set":{"more":1},"adjust":{"mana":{"plus":1}}}`
+  expect send(mods[0], protocol.parse_request(both)) fails Refusal { reason: :not_a_number, .. }
 }
 
 test "an editor that comes back before its event has moved on doesn't get its turn back" {
@@ -205,9 +243,22 @@ table Value     | text: Str {
   null          | "null"
 }
 
-// A write with no value removes its field.
+table Tweak | text: Str {
+  double    | `{"times":2}`
+  halve     | `{"times":0.5,"places":0}`
+  raise     | `{"plus":1.5}`
+  reset     | `{"times":0,"plus":2}`
+  cap       | `{"plus":1,"max":3}`
+  floor     | `{"plus":-1,"min":1}`
+  huge      | `{"plus":1e15}`
+  crossed   | `{"min":2,"max":1}`
+}
+
+type Tweaks = List<(Stat, Tweak)> where it.size <= 2
+
+// A write with no value removes its field, and one to a field that's tweaked is left out.
 type Writes = List<(Stat, Value?)> where it.size <= 3
-type Move = pass | cancel(has_reason: Bool) | amend(Writes)
+type Move = pass | cancel(has_reason: Bool) | amend(Writes, Tweaks)
 
 // An answer is to the event that's `age` before the latest, and by default from whoever has its
 // turn. In a fight, each editor of a new event overwrites the one before it.
@@ -239,10 +290,18 @@ fn Move.request(self, event: Int) -> Request {
     :pass => :pass(protocol.Pass { event })
     :cancel(has_reason) =>
       :cancel(protocol.Cancel { event, reason: if has_reason { "parried" } else { none } })
-    :amend(writes) => {
+    :amend(all_writes, tweaks) => {
+      adjust: trail.Adjustments =
+        Map.of(tweaks, ((stat, tweak)) => (stat.name, json.decode<Adjustment>(tweak.text)))
+      writes = all_writes.filter(write => not adjust.has(write.0.name))
       set = fields_set_by(writes)
       named: List<trail.FieldName> = writes.map(write => write.0.name)
-      :amend(protocol.Amend { event, set, remove: named.filter(field => not set.has(field)) })
+      :amend(protocol.Amend {
+        event,
+        set,
+        adjust,
+        remove: named.filter(field => not set.has(field)),
+      })
     }
   }
 }
@@ -264,7 +323,7 @@ fn send_to_both(edit model: Model, mod: Name, request: Request) {
   if not model.inboxes.has(mod) { return }
   model.handle(mod, request)
   send(mod, request) catch refusal {
-    reply = Message.refused(Refusal { reason: refusal.reason })
+    reply = Message.refused(Refusal { ..refusal, circle: none })
     shared_state.change(Bus, (bus, tx) => bus.tell(edit tx, mod, reply))
   }
 }
@@ -274,9 +333,9 @@ fn fight(edit model: Model, kind: Kind, stat: Stat, last_move: Move?) {
   send_to_both(edit model, publisher, :publish(Publish { topic: kind.name, fields: Map() }))
   id = model.last_event
   moves: List<Move> = [
-    :amend([(stat, :one)]),
-    :amend([(stat, :two)]),
-    last_move else :amend([(stat, none)]),
+    :amend([(stat, :one)], []),
+    :amend([(stat, :two)], []),
+    last_move else :amend([(stat, none)], []),
   ]
   for move in moves {
     editor = model.current_editor(id) else return

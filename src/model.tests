@@ -1,6 +1,7 @@
 // A slow, plain broker, written from README.md and NOTES.md, for broker.tests to compare with. It
 // has no limits, and shares only the types of the messages with the real one.
-import json { RawJson }
+import json { Number, RawJson }
+import ./adjustment { Adjustment }
 import ./conflicts { Conflict }
 import ./name { Name }
 import ./passage { Cancellation, Verdict }
@@ -8,7 +9,7 @@ import ./protocol {
   Message, Outcome, PastTurn, Publish, Published, Refusal, RefusalReason, Report, Request, Role,
   Subscribe, Subscribed, Turn,
 }
-import ./trail { Change, FieldName }
+import ./trail { Adjustments, Change, FieldName }
 
 data Member { mod: Name, asked: Subscribe }
 
@@ -60,7 +61,7 @@ pub fn Model.handle(edit self, mod: Name, request: Request) {
     }
     :publish(asked) => @publish(mod, asked)
     :pass(asked) => if @accept_answer(mod, asked.event) { @end_turn(asked.event, :passed) }
-    :amend(asked) => if @accept_answer(mod, asked.event) { @amend(mod, asked) }
+    :amend(asked) => if @accept_answer(mod, asked.event, asked.adjust) { @amend(mod, asked) }
     :cancel(asked) => if @accept_answer(mod, asked.event) {
       @events[asked.event].so_far.canceled = Cancellation { editor: mod, reason: asked.reason }
       @end_turn(asked.event, :canceled)
@@ -159,10 +160,38 @@ fn Model.publish(edit self, publisher: Name, asked: Publish) {
 }
 
 // Replies to an answer, and returns whether it counts.
-fn Model.accept_answer(edit self, mod: Name, id: Int) -> Bool {
-  refusal = @refusal_of_answer(mod, id)
-  if refusal is some(reason) { @refuse(mod, reason) } else { @send(mod, :ok) }
+fn Model.accept_answer(edit self, mod: Name, id: Int, adjust: Adjustments = Map()) -> Bool {
+  refusal = @refusal_of_answer(mod, id).map(reason => Refusal { reason })
+    else @refusal_of_adjustments(id, adjust)
+  @send(mod, if refusal is some(why) { :refused(why) } else { :ok })
   refusal is none
+}
+
+fn Model.refusal_of_adjustments(self, id: Int, adjust: Adjustments) -> Refusal? {
+  for field, by in adjust {
+    from = @events[id].so_far.fields.get(field)?.text().to_float()
+      else return Refusal { reason: :not_a_number, field }
+    numbers = [by.times, by.plus, by.min, by.max].filter_map(float) + [from, adjusted(from, by)]
+    is_crossed = float(by.min) is some(min) and float(by.max) is some(max) and min > max
+    if is_crossed or numbers.any(number => number.abs() >= 1e15) {
+      return Refusal { reason: :out_of_range, field }
+    }
+  }
+
+  none
+}
+
+// Floats are exact for the whole numbers and halves that broker.tests uses.
+fn float(number: Number?) -> F64? { number?.float() }
+
+fn rounded(from: F64, by: Adjustment) -> F64 {
+  exact = from * (float(by.times) else 1.0) + (float(by.plus) else 0.0)
+  if float(by.places) == 0.0 { exact.round() } else { exact }
+}
+
+fn adjusted(from: F64, by: Adjustment) -> F64 {
+  result = rounded(from, by)
+  min(max(result, float(by.min) else -F64.infinity()), float(by.max) else F64.infinity())
 }
 
 fn Model.refusal_of_answer(self, mod: Name, id: Int) -> RefusalReason? {
@@ -180,6 +209,15 @@ fn Model.amend(edit self, editor: Name, asked: protocol.Amend) {
     from: RawJson? = so_far.fields.get(field)
     if from?.text().trim_suffix(".0") == to.text().trim_suffix(".0") { continue }
     so_far.trail.push(Change { editor, field, from, to })
+    so_far.fields[field] = to
+  }
+
+  for field, by in asked.adjust {
+    from = so_far.fields[field]
+    value = from.decode<F64>()
+    if adjusted(value, by) == value { continue }
+    to = json.decode<RawJson>("{adjusted(value, by)}")
+    so_far.trail.push(Change { editor, field, from, to, by: Frozen.of(by) })
     so_far.fields[field] = to
   }
 

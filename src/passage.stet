@@ -1,9 +1,17 @@
 // One event's passage through its editors, each of which gets a turn with a deadline.
 import ./name { Name }
 import ./order { Lineup }
-import ./trail { FieldName, Fields, Trail }
+import ./trail { AdjustError, Adjustments, FieldName, Fields, Trail }
 
-pub type Answer = pass | amend(set: Fields, remove: List<FieldName>) | cancel(reason: Text?)
+pub type Answer =
+  | pass
+  | amend(set: Fields, adjust: Adjustments, remove: List<FieldName>)
+  | cancel(reason: Text?)
+
+// Whether every adjustment that an answer has can be made.
+pub spec fn Answer.fits(self, trail: Trail) -> Bool {
+  if self is :amend(_, adjust, _) { trail.can_adjust(adjust) } else { true }
+}
 
 // How an editor's turn ended.
 pub type Verdict = passed | amended | canceled | late | left
@@ -57,13 +65,14 @@ pub fn Passage.current_editor(self) -> Name? {
 }
 
 pub fn Passage.answer(edit self, editor: Name, answer: Answer, now: MonotonicTime)
-    fails AnswerError {
-  // An answer counts just if it comes in time from the next editor in line, and there's been no
-  // cancel.
-  claim succeeds
-    == (now < old @deadline
-      and old @cancellation is none
-      and (old @editors).value.get((old @verdicts).size) == editor)
+    fails AnswerError | AdjustError {
+  // An answer is heard just if it comes in time from the next editor in line, and there's been no
+  // cancel. It then counts, unless it has an adjustment that can't be made.
+  spec is_heard = now < old @deadline
+    and old @cancellation is none
+    and (old @editors).value.get((old @verdicts).size) == editor
+  claim (fails AnswerError(_)) == not is_heard
+  claim succeeds == (is_heard and answer.fits(old @trail))
   claim if fails { identical(self, old self) }
   claim if succeeds { @has_taken(old self, editor, answer, now) }
   claim @trail.extends(old @trail, editor)
@@ -71,9 +80,9 @@ pub fn Passage.answer(edit self, editor: Name, answer: Answer, now: MonotonicTim
   if @answer_error(editor, now) is some(error) { fail error }
   verdict: Verdict = match answer {
     :pass => :passed
-    :amend(set, remove) => {
+    :amend(set, adjust, remove) => {
       change_count = @trail.changes.size
-      @trail.amend(editor, set, remove)
+      @trail.amend(editor, set, adjust, remove)
       if @trail.changes.size > change_count { :amended } else { :passed }
     }
     :cancel(reason) => {
@@ -96,10 +105,10 @@ pub spec fn Passage.has_taken(
 ) -> Bool {
   match answer {
     :pass => @has_ended_turn_unchanged(earlier, :passed, now)
-    :amend(set, remove) => {
-      is_change = earlier.trail.is_changed_by(set, remove)
+    :amend(set, adjust, remove) => {
+      is_change = earlier.trail.is_changed_by(set, adjust, remove)
       @has_ended_turn(earlier, if is_change { :amended } else { :passed }, now)
-        and @trail.is_amended_from(earlier.trail, set, remove)
+        and @trail.is_amended_from(earlier.trail, set, adjust, remove)
         and @trail.extends(earlier.trail, editor)
         and @cancellation is none
     }

@@ -17,9 +17,9 @@ expect Passage(Lineup(), damage(10), 100ms, at(0s)).current_editor() is none
 test "each editor gets one turn, in order, with a deadline of its own" {
   var passage = hit()
   expect passage.answer(each("b", "stranger"), :pass, at(0s)) fails :not_your_turn
-  passage.answer("a", :amend(damage(20), []), at(99ms))
+  passage.answer("a", :amend(damage(20), Map(), []), at(99ms))
   expect passage.answer("a", :pass, at(99ms)) fails :not_your_turn
-  passage.answer("b", :amend(damage(20), []), at(198ms))
+  passage.answer("b", :amend(damage(20), Map(), []), at(198ms))
   passage.answer("c", :pass, at(297ms))
 
   expect passage.verdicts == [:amended, :passed, :passed]
@@ -29,7 +29,7 @@ test "each editor gets one turn, in order, with a deadline of its own" {
 
 test "an answer at the deadline is late, before and after the turn expires" {
   var passage = hit()
-  answer: Answer = each(:amend(damage(99), []), :cancel(none))
+  answer: Answer = each(:amend(damage(99), Map(), []), :cancel(none))
   expect not passage.expire(at(99ms))
   expect passage.answer("a", answer, at(100ms)) fails :too_late
   expect passage.expire(at(100ms))

@@ -3,7 +3,7 @@ import json { Json }
 import ./conflicts { Conflict }
 import ./name { Name }
 import ./passage { Answer, Cancellation, Verdict }
-import ./trail { Change, FieldName, Fields }
+import ./trail { Adjustments, Change, FieldName, Fields }
 
 pub const max_line_size = 64 << 10
 const max_depth = 32
@@ -35,8 +35,15 @@ pub data Publish { topic: Name, fields: Fields, deadline_ms: DeadlineMs = 100 }
 pub data Pass { event: Int }
 pub data Cancel { event: Int, reason: Text? }
 
-pub data Amend { event: Int, set: Fields = Map(), remove: List<FieldName> = [] }
-  where remove.all(field => not set.has(field)), "can't both set and remove a field"
+pub data Amend {
+  event: Int,
+  set: Fields = Map(),
+  adjust: Adjustments = Map(),
+  remove: List<FieldName> = [],
+}
+  where remove.all(field => not set.has(field)), "can't both set and remove a field",
+    adjust.all((field, _) => not set.has(field)), "can't both set and adjust a field",
+    remove.all(field => not adjust.has(field)), "can't both adjust and remove a field"
 
 // The others are served even when memory is short, since they let the broker free some.
 pub fn Request.needs_memory(self) -> Bool {
@@ -50,7 +57,7 @@ pub fn Request.needs_memory(self) -> Bool {
 pub spec fn Request.answer(self) -> (Int, Answer)? {
   match self {
     :pass(pass) => (pass.event, :pass)
-    :amend(amend) => (amend.event, :amend(amend.set, amend.remove))
+    :amend(amend) => (amend.event, :amend(amend.set, amend.adjust, amend.remove))
     :cancel(cancel) => (cancel.event, :cancel(cancel.reason))
     :hello(_) | :subscribe(_) | :unsubscribe(_) | :publish(_) | :report => none
   }
@@ -88,13 +95,15 @@ pub data Outcome {
 
 pub data PastTurn { editor: Name, verdict: Verdict }
 
-pub data Refusal { reason: RefusalReason, circle: List<Name>? = none }
+pub data Refusal { reason: RefusalReason, circle: List<Name>? = none, field: FieldName? = none }
 
 pub type RefusalReason =
   | already_named
   | circular
   | not_your_turn
   | too_late
+  | not_a_number
+  | out_of_range
   | event_too_large
   | trail_too_long
   | too_many_editors

@@ -1,12 +1,23 @@
 // An event's fields, with a record of each change to them.
 import json { Json, RawJson }
+import ./adjustment { Adjusted, Adjustment, Misfit }
 import ./name { Name }
 
 pub type FieldName = Text where 1 <= it.size <= 64, "must be 1 to 64 bytes"
 pub type Fields = Map<FieldName, RawJson>
+pub type Adjustments = Map<FieldName, Adjustment>
+
+// A field that can't be adjusted as an editor asked.
+pub data AdjustError { field: FieldName, misfit: Misfit }
 
 // `from` is none for a field that was added, and `to` is none for one that was removed.
-pub data Change is Json { editor: Name, field: FieldName, from: RawJson?, to: RawJson? }
+pub data Change is Json {
+  editor: Name,
+  field: FieldName,
+  from: RawJson?,
+  to: RawJson?,
+  by: Frozen<Adjustment>? = none,
+}
 
 // What a field holds after `changes` are replayed, in order, on `original`.
 pub spec fn replayed(original: Fields, changes: [Change], field: FieldName) -> RawJson? {
@@ -44,18 +55,32 @@ pub fn Trail.new(original: Fields) -> Trail {
 // The bytes of JSON in the fields' values.
 pub fn Trail.size_of_fields(self) -> Int { @fields.map((_, value) => value.text().size).sum() }
 
-// The bytes of JSON in the values that the changes went from and to.
+// The bytes of JSON in the changes' `from`, `to` and `by`.
 pub fn Trail.size_of_changes(self) -> Int {
-  @changes.sum(change => (change.from?.text().size else 0) + (change.to?.text().size else 0))
+  @changes.sum(
+    change => (change.from?.text().size else 0)
+      + (change.to?.text().size else 0)
+      + (change.by.map(adjustment => json.encode(adjustment).size) else 0)
+  )
 }
 
-// Sets some fields, and then removes others.
-pub fn Trail.amend(edit self, editor: Name, set: Fields, remove: [FieldName]) {
+// Sets some fields, then adjusts some, and then removes others.
+pub fn Trail.amend(edit self, editor: Name, set: Fields, adjust: Adjustments, remove: [FieldName])
+    fails AdjustError {
+  require adjust.all((field, _) => not set.has(field))
+
+  // It's refused just if a field can't be adjusted, and then nothing changes.
+  claim succeeds == (old self).can_adjust(adjust)
+  claim if fails { identical(self, old self) }
+
   // History is never rewritten, and nobody else is blamed for what this editor did.
   claim @extends(old self, editor)
-  claim @is_amended_from(old self, set, remove)
-  claim (@changes.size > (old @changes).size) == (old self).is_changed_by(set, remove)
+  claim if succeeds { @is_amended_from(old self, set, adjust, remove) }
+  claim if succeeds {
+    (@changes.size > (old @changes).size) == (old self).is_changed_by(set, adjust, remove)
+  }
 
+  results = @results_of(adjust)
   for field, value in set {
     invariant every one: FieldName {
       is_set =
@@ -70,27 +95,71 @@ pub fn Trail.amend(edit self, editor: Name, set: Fields, remove: [FieldName]) {
     @write(editor, field, value)
   }
 
+  for field, result in results {
+    @write(editor, field, result.value, Frozen.of(adjust[field]))
+  }
+
   for at, field in remove {
-    invariant @is_amended_from(old self, set, remove[..at])
-    invariant (@changes.size > (old @changes).size) == (old self).is_changed_by(set, remove[..at])
+    invariant @is_amended_from(old self, set, adjust, remove[..at])
+    invariant (@changes.size > (old @changes).size)
+      == (old self).is_changed_by(set, adjust, remove[..at])
 
     @write(editor, field, none)
   }
 }
 
+fn Trail.results_of(self, adjust: Adjustments) -> Map<FieldName, Adjusted> fails AdjustError {
+  var results = Map<FieldName, Adjusted>()
+  for field, adjustment in adjust {
+    results[field] = adjustment.apply(@fields.get(field)) catch misfit {
+      fail AdjustError { field, misfit }
+    }
+  }
+
+  results
+}
+
+pub spec fn Trail.can_adjust(self, adjust: Adjustments) -> Bool {
+  every field, adjustment in adjust { adjustment.apply(@fields.get(field)) succeeds }
+}
+
+// What an amendment asks a field to hold, unless it removes the field.
+spec fn Trail.asked_for(self, field: FieldName, set: Fields, adjust: Adjustments) -> RawJson? {
+  if adjust.get(field) is some(adjustment) and adjustment.apply(@fields.get(field)) returns result {
+    return result.value
+  }
+
+  set.get(field) else @fields.get(field)
+}
+
 // Whether an amendment asks for anything that isn't so already.
-pub spec fn Trail.is_changed_by(self, set: Fields, remove: [FieldName]) -> Bool {
+pub spec fn Trail.is_changed_by(
+  self,
+  set: Fields,
+  adjust: Adjustments,
+  remove: [FieldName],
+) -> Bool {
   (any field, value in set { not are_equal(@fields.get(field), value) })
+    or (any field, _ in adjust {
+      not are_equal(@fields.get(field), @asked_for(field, set, adjust))
+    })
     or any field in remove { @fields.has(field) }
 }
 
-// Whether the fields are `earlier`'s, with just what was asked for set and removed.
-pub spec fn Trail.is_amended_from(self, earlier: Trail, set: Fields, remove: [FieldName]) -> Bool {
+// Whether the fields are `earlier`'s, with just what was asked for set, adjusted and removed.
+pub spec fn Trail.is_amended_from(
+  self,
+  earlier: Trail,
+  set: Fields,
+  adjust: Adjustments,
+  remove: [FieldName],
+) -> Bool {
   every field: FieldName {
+    asked = earlier.asked_for(field, set, adjust)
     if remove.has(field) {
       @fields.get(field) is none
-    } else if set.has(field) and not are_equal(earlier.fields.get(field), set.get(field)) {
-      @fields.get(field) == set.get(field)
+    } else if not are_equal(earlier.fields.get(field), asked) {
+      @fields.get(field) == asked
     } else {
       @fields.get(field) == earlier.fields.get(field)
     }
@@ -105,7 +174,13 @@ pub spec fn Trail.extends(self, earlier: Trail, editor: Name) -> Bool {
     and every i in earlier.changes.size..@changes.size { @changes[i].editor == editor }
 }
 
-fn Trail.write(edit self, editor: Name, field: FieldName, to: RawJson?) {
+fn Trail.write(
+  edit self,
+  editor: Name,
+  field: FieldName,
+  to: RawJson?,
+  by: Frozen<Adjustment>? = none,
+) {
   claim @extends(old self, editor)
   claim if are_equal((old @fields).get(field), to) {
     identical(self, old self)
@@ -120,7 +195,7 @@ fn Trail.write(edit self, editor: Name, field: FieldName, to: RawJson?) {
   from: RawJson? = @fields.get(field)
   if is_same(from, to) { return }
 
-  @changes.push(Change { editor, field, from, to })
+  @changes.push(Change { editor, field, from, to, by })
   if to is some(value) { @fields[field] = value } else { @fields.swap_remove(field) }
 }
 
