@@ -261,7 +261,7 @@ type Writes = List<(Stat, Value?)> where it.size <= 3
 type Move = pass | cancel(has_reason: Bool) | amend(Writes, Tweaks)
 
 // An answer is to the event that's `age` before the latest, and by default from whoever has its
-// turn. In a fight, each editor of a new event overwrites the one before it.
+// turn. In a fight, each editor of a new event overwrites the one before it, unless it tweaks.
 type Step =
   | edit_topic(Player, Kind, Declarations)
   | observe(Player, Kind)
@@ -270,7 +270,7 @@ type Step =
   | publish(Player, Kind, Writes, deadline: Ticks)
   | answer(age: Age, move: Move, player: Player?)
   | answer_unpublished(Player, is_zero: Bool)
-  | fight(Kind, Stat, last_move: Move?)
+  | fight(Kind, Stat, second_tweak: Tweak?, last_move: Move?)
   | report(Player)
   | wait(Ticks)
   | run_timer
@@ -328,13 +328,17 @@ fn send_to_both(edit model: Model, mod: Name, request: Request) {
   }
 }
 
-fn fight(edit model: Model, kind: Kind, stat: Stat, last_move: Move?) {
+fn fight(edit model: Model, kind: Kind, stat: Stat, second_tweak: Tweak?, last_move: Move?) {
   publisher = model.inboxes.keys().first() else return
   send_to_both(edit model, publisher, :publish(Publish { topic: kind.name, fields: Map() }))
   id = model.last_event
   moves: List<Move> = [
     :amend([(stat, :one)], []),
-    :amend([(stat, :two)], []),
+    if second_tweak is some(tweak) {
+      :amend([], [(stat, tweak)])
+    } else {
+      :amend([(stat, :two)], [])
+    },
     last_move else :amend([(stat, none)], []),
   ]
   for move in moves {
@@ -379,7 +383,8 @@ fn take_step(edit model: Model, step: Step) {
       player.name,
       Move.pass.request(if is_zero { 0 } else { model.last_event + 1 }),
     )
-    :fight(kind, stat, last_move) => fight(edit model, kind, stat, last_move)
+    :fight(kind, stat, second_tweak, last_move) =>
+      fight(edit model, kind, stat, second_tweak, last_move)
     :report(player) => send_to_both(edit model, player.name, :report)
     :wait(ticks) => {
       _ = tasks.sleep(Duration.from_ms(ticks * tick_ms))
@@ -431,11 +436,18 @@ fn busy_start() -> List<Step> {
   }
 
   for kind in Kind.all {
-    for stat in Stat.all { steps.push(:fight(kind, stat, none)) }
+    for stat in Stat.all { steps.push(:fight(kind, stat, none, none)) }
   }
 
   steps
     + [:observe(:c, :hit), :publish(:a, :hit, [(:damage, :one)], 2), :publish(:b, :price, [], 1)]
+}
+
+test "any two tweaks of a number give the conflicts that the model says" {
+  last_move: Move? = if each(true, false) { :amend([], [(:damage, each(Tweak.all))]) } else { none }
+  step = Step.fight(:hit, :damage, each(Tweak.all), last_move)
+  var model = Model()
+  compare(edit model, busy_start() + [step, step, step, :report(:a)])
 }
 
 test "every mod is sent just the messages that the model says, in order" (

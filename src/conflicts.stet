@@ -20,17 +20,30 @@ pub data Conflict {
   fields: List<FieldName>,
 }
 
-// The editor of the last of these changes to a field.
-spec fn last_editor(changes: [Change], field: FieldName) -> Name? {
-  last = changes.last() else return none
-  if last.field == field { last.editor } else { last_editor(changes[..changes.size - 1], field) }
+// Whether the change at `later` is the first to discard the field since the one at `earlier`.
+spec fn is_overwrite(changes: [Change], later: Int, earlier: Int) -> Bool {
+  0 <= earlier < later < changes.size
+    and changes[later].discards
+    and changes[later].field == changes[earlier].field
+    and is_standing(changes, earlier, later)
 }
 
-// Whether one event's trail has the one mod change a field straight after the other did.
-spec fn Rivalry.shows_in(self, topic: Name, changes: [Change]) -> Bool {
-  @topic == topic and @overwriter != @overwritten and any at, change in changes {
-    change.editor == @overwriter and last_editor(changes[..at], change.field) == @overwritten
+// Whether no change after the one at `at`, and before the one at `end`, discards its field.
+spec fn is_standing(changes: [Change], at: Int, end: Int) -> Bool {
+  0 <= at < end <= changes.size and every between in at + 1..end {
+    not (changes[between].discards and changes[between].field == changes[at].field)
   }
+}
+
+// Whether one event's trail has the one mod overwrite a change by the other.
+spec fn Rivalry.shows_in(self, topic: Name, changes: [Change]) -> Bool {
+  @topic == topic
+    and @overwriter != @overwritten
+    and any later in 0..changes.size, earlier in 0..later {
+      is_overwrite(changes, later, earlier)
+        and changes[later].editor == @overwriter
+        and changes[earlier].editor == @overwritten
+    }
 }
 
 pub type Tally {
@@ -126,20 +139,26 @@ pub fn Tally.report(self) -> List<Conflict> {
   conflicts
 }
 
-// A change overwrites the last one to the same field, and no earlier one.
+// A change that discards overwrites each earlier one to the same field, back to and including the
+// last that discarded.
 fn overwrites(topic: Name, changes: [Change]) -> Map<Rivalry, List<FieldName>> {
   claim every rivalry: Rivalry { result.has(rivalry) == rivalry.shows_in(topic, changes) }
 
-  var last_editors = Map<FieldName, Name>(), found = Map<Rivalry, List<FieldName>>()
-  for at, change in changes {
-    invariant every field: FieldName {
-      last_editors.get(field) == last_editor(changes[..at], field)
+  // For each field, the editors whose changes are still part of its value.
+  var standing = Map<FieldName, List<Name>>(), found = Map<Rivalry, List<FieldName>>()
+  for change in changes {
+    edit editors = standing.get_or_insert(change.field, [])
+    if change.discards {
+      for overwritten in editors {
+        if overwritten == change.editor { continue }
+        found.get_or_insert(Rivalry { topic, overwriter: change.editor, overwritten }, [])
+          .push(change.field)
+      }
+
+      editors.clear()
     }
 
-    overwritten = last_editors.put(change.field, change.editor) else continue
-    if overwritten == change.editor { continue }
-    found.get_or_insert(Rivalry { topic, overwriter: change.editor, overwritten }, [])
-      .push(change.field)
+    editors.push(change.editor)
   }
 
   found

@@ -1,5 +1,5 @@
-fn change(editor: Name, field: FieldName) -> Change {
-  Change { editor, field, from: none, to: none }
+fn change(editor: Name, field: FieldName, discards: Bool = true) -> Change {
+  Change { editor, field, from: none, to: none, discards }
 }
 
 fn fight(field: FieldName = "damage") -> List<Change> {
@@ -44,21 +44,42 @@ test "a full tally forgets the rivalry that has been quiet for longest" {
   expect tally.report().map(conflict => conflict.topic) == ["busy"]
 }
 
+test "the most pairs that one event can have are all remembered, in the order that they lost" {
+  var changes = List.filled_by(4095, i => change("mod-{i}", "price", discards: false))
+  changes.push(change("fixed", "price"))
+  var tally = Tally()
+  for _ in 0..2 { expect tally.record("shop", changes).is_empty() }
+  expect tally.record("shop", changes).map(conflict => conflict.overwritten)
+    == changes[..4095].map(lost => lost.editor)
+}
+
 type Mod = armor | fire | sword
 type Stat = damage | speed
-type Writes = List<(Mod, Stat)> where it.size <= 6
+
+// The Bool says whether a write discards.
+type Writes = List<(Mod, Stat, Bool)> where it.size <= 6
 
 fn has_overwrite(writes: Writes, first: Mod, second: Mod) -> Bool {
   Stat.all.any(stat => {
-    writers = writes.filter(write => write.1 == stat).map(write => write.0.name).join(" ")
-    first != second and writers.contains("{first.name} {second.name}")
+    // Going backward, each write is lost to the one that most recently discarded.
+    var discarder: Mod? = none
+    for _, (mod, written, discards) in reverse writes {
+      if written != stat { continue }
+      if mod == first and discarder == second { return first != second }
+      if discards { discarder = mod }
+    }
+
+    false
   })
 }
 
 test "the report agrees with a count of each pair of mods" (events: List<Writes>) {
   var tally = Tally()
   for writes in events {
-    _ = tally.record("hit", writes.map(((mod, stat)) => change(mod.name, stat.name)))
+    _ = tally.record(
+      "hit",
+      writes.map(((mod, stat, discards)) => change(mod.name, stat.name, discards)),
+    )
   }
 
   report = tally.report()

@@ -580,6 +580,103 @@ test "mods that keep overwriting are reported to each other, to observers and on
   })
 }
 
+// Has "game" publish an event, and these editors amend it in turn.
+fn start_event(fields: Str, amendments: [(Str, Str)]) {
+  :published(started) = json.decode<Message>(send("game", publish(fields)).last() else "")
+    else panic("the event wasn't published")
+  for (mod, members) in amendments { expect send(mod, amend(members, started.event)).has(ok) }
+}
+
+fn play(fields: Str, amendments: [(Str, Str)]) -> Outcome {
+  start_event(fields, amendments)
+  only_outcome(receive("game"))
+}
+
+fn conflicts_in_report() -> List<Text> {
+  :report(report) = json.decode<Message>(send("game", `{"type":"report"}`).join(""))
+    else panic("that isn't a report")
+  report.conflicts.map(one => "{one.overwriter} over {one.overwritten} in {one.events}")
+}
+
+fn conflicts_sent_to(mod: Str) -> List<Text> {
+  receive(mod).filter(line => line.starts_with(`{"type":"conflict"`))
+}
+
+test "mods that build on a price don't fight, and one that fixes it overwrites them all"
+    with scenarios {
+  with_server(() => {
+    for mod in ["barter", "tax"] { join_editor(mod) }
+    join_observer("hud")
+    join("game")
+    barter = ("barter", `"adjust":{"price":{"times":0.9}}`)
+    tax = ("tax", `"adjust":{"price":{"plus":5}}`)
+    for _ in 0..3 {
+      expect json.encode(play(`{"price":100}`, [barter, tax]).fields) == `{"price":95}`
+    }
+
+    for mod in ["barter", "tax", "hud"] { expect conflicts_sent_to(mod).is_empty() }
+    expect conflicts_in_report().is_empty()
+
+    join_editor("zfixed")
+    fix = `"set":{"price":50}`
+    for _ in 0..2 {
+      outcome = play(`{"price":100}`, [barter, tax, ("zfixed", fix)])
+      expect json.encode(outcome.trail[2])
+        == `{"editor":"zfixed","field":"price","from":95,"to":50}`
+    }
+
+    told = ["barter", "tax"].map(
+      mod => `{"type":"conflict","topic":"hit","overwriter":"zfixed","overwritten":"`
+        + mod
+        + `","events":3,"fields":["price"]}`
+    )
+    start_event(`{"price":100}`, [barter, tax])
+    expect send("zfixed", amend(fix, 6))[1..] == [ok] + told
+    expect only_outcome(receive("game")).event == 6 and conflicts_sent_to("hud") == told
+    expect conflicts_sent_to("barter") == [told[0]] and conflicts_sent_to("tax") == [told[1]]
+    expect conflicts_in_report() == ["zfixed over barter in 3", "zfixed over tax in 3"]
+  })
+}
+
+test "a change that discards overwrites back to the last one that did" with scenarios {
+  with_server(() => {
+    for mod in ["a", "b", "c", "d", "e"] { join_editor(mod) }
+    join("game")
+    for _ in 0..3 {
+      outcome = play(`{"damage":10}`, [
+        ("a", `"set":{"damage":20}`),
+        ("b", `"adjust":{"damage":{"times":2}}`),
+        ("c", `"adjust":{"damage":{"times":0,"plus":7}}`),
+        ("d", `"adjust":{"damage":{"plus":1}}`),
+        ("e", `"remove":["damage"]`),
+      ])
+
+      expect outcome.trail.map(change => change.to?.json() else "absent").join(" ")
+        == "20 40 7 8 absent"
+    }
+
+    expect conflicts_in_report()
+      == ["c over a in 3", "c over b in 3", "e over c in 3", "e over d in 3"]
+  })
+}
+
+test "a cap overwrites only when it replaces the result" with scenarios {
+  with_server(() => {
+    for mod in ["rage", "ward"] { join_editor(mod) }
+    join("game")
+    rage = ("rage", `"adjust":{"damage":{"times":3}}`)
+    ward = ("ward", `"adjust":{"damage":{"max":30,"times":0.5}}`)
+    for (start, end) in [(10, "15"), (20, "30"), (40, "30")] {
+      expect conflicts_in_report().is_empty()
+      for _ in 0..3 {
+        expect play("\{\"damage\":{start}}", [rage, ward]).fields["damage"].text() == end
+      }
+    }
+
+    expect conflicts_in_report() == ["ward over rage in 3"]
+  })
+}
+
 test "when editors answer and leave at once, all observers get one outcome, the same"
     with scenarios {
   with_server(() => {

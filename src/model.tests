@@ -203,6 +203,13 @@ fn Model.refusal_of_answer(self, mod: Name, id: Int) -> RefusalReason? {
   if @now_ms >= event.due_ms { :too_late } else { none }
 }
 
+// A Change's own `discards` isn't sent to mods, so the model neither sets nor reads it.
+fn discards(change: Change) -> Bool {
+  by = change.by else return true
+  from = change.from?.text().to_float() else panic("only a number is adjusted")
+  float(by.times) == 0.0 or adjusted(from, by.value) != rounded(from, by.value)
+}
+
 fn Model.amend(edit self, editor: Name, asked: protocol.Amend) {
   edit so_far = @events[asked.event].so_far
   for field, to in asked.set {
@@ -254,8 +261,11 @@ fn Model.settle(edit self, outcome: Outcome) {
 
   var overwrites = Map<(Name, Name), List<FieldName>>()
   for at, change in outcome.trail {
-    last = outcome.trail[..at].last_where(earlier => earlier.field == change.field) else continue
-    overwrites.get_or_insert((change.editor, last.editor), []).push(change.field)
+    if not discards(change) { continue }
+    earlier = outcome.trail[..at].filter(other => other.field == change.field)
+    for lost in earlier[(earlier.find_last_where(discards) else 0)..] {
+      overwrites.get_or_insert((change.editor, lost.editor), []).push(change.field)
+    }
   }
 
   for (overwriter, overwritten), fields in overwrites {

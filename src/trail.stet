@@ -11,13 +11,16 @@ pub type Adjustments = Map<FieldName, Adjustment>
 pub data AdjustError { field: FieldName, misfit: Misfit }
 
 // `from` is none for a field that was added, and `to` is none for one that was removed.
-pub data Change is Json {
+pub data Change {
   editor: Name,
   field: FieldName,
   from: RawJson?,
   to: RawJson?,
   by: Frozen<Adjustment>? = none,
+  discards: Bool = true,  // false if it builds on the value that was there
 }
+
+pub Change is Json { skip discards }
 
 // What a field holds after `changes` are replayed, in order, on `original`.
 pub spec fn replayed(original: Fields, changes: [Change], field: FieldName) -> RawJson? {
@@ -96,7 +99,7 @@ pub fn Trail.amend(edit self, editor: Name, set: Fields, adjust: Adjustments, re
   }
 
   for field, result in results {
-    @write(editor, field, result.value, Frozen.of(adjust[field]))
+    @write(editor, field, result.value, Frozen.of(adjust[field]), result.discards)
   }
 
   for at, field in remove {
@@ -180,6 +183,7 @@ fn Trail.write(
   field: FieldName,
   to: RawJson?,
   by: Frozen<Adjustment>? = none,
+  discards: Bool = true,
 ) {
   claim @extends(old self, editor)
   claim if are_equal((old @fields).get(field), to) {
@@ -195,7 +199,7 @@ fn Trail.write(
   from: RawJson? = @fields.get(field)
   if is_same(from, to) { return }
 
-  @changes.push(Change { editor, field, from, to, by })
+  @changes.push(Change { editor, field, from, to, by, discards })
   if to is some(value) { @fields[field] = value } else { @fields.swap_remove(field) }
 }
 
