@@ -92,6 +92,58 @@ fn run_longest_line_of_editors(port: net.Port) {
   for _ in 0..1024 { game.check_next_outcome(text) }
 }
 
+// An object that has the same JSON value in each of 16 fields.
+fn stats(value: Str) -> Text {
+  var object = json.object()
+  for i in 0..16 { object = object.raw("stat-{i}", value) }
+  object.finish()
+}
+
+// 255 editors build on 16 numbers with all 40 decimals, and the last discards their work. That's
+// 4096 changes, in a trail of nearly 1 MiB.
+fn run_tallest_stack(port: net.Port) {
+  var editors = List<Mod>(), game = Mod(port, "game")
+  for i in 0..256 {
+    editors.push(Mod(port, "mod-{i.zero_pad(3)}"))
+    editors[i].subscribe("hit", "editor")
+  }
+
+  nines = "9".repeat(40)
+  add_one = json.object()
+    .raw("times", "0.{nines}")
+    .raw("plus", "0.{nines}")
+    .put("places", 9)
+    .raw("min", "0.{nines}")
+    .raw("max", "999999999999999.{nines}")
+    .finish()
+
+  for event in 1..=3 {
+    game.send(
+      message("publish")
+        .put("topic", "hit")
+        .put("deadline_ms", 60_000)
+        .raw("fields", stats("100000000000000"))
+    )
+    for i in 0..256 {
+      if editors[i].next("turn").at("fields").json() != stats("{100_000_000_000_000 + i}") {
+        panic("a turn is wrong")
+      }
+
+      amend = message("amend").put("event", event)
+      editors[i].send(
+        if i < 255 { amend.raw("adjust", stats(add_one)) } else { amend.raw("set", stats("50")) }
+      )
+    }
+
+    if game.next("outcome").at("trail").items().count() != 4096 { panic("a trail is wrong") }
+  }
+
+  game.send(message("report"))
+  overwriters =
+    game.next("report").at("conflicts").list(f: conflict => conflict.at("overwriter").text())
+  if overwriters != List.filled(255, "mod-255") { panic("the report is wrong") }
+}
+
 // As many of the largest events as can be open, while one observer reads nothing.
 fn run_largest_burst(port: net.Port) {
   text = "x".repeat(65_400)
@@ -274,6 +326,7 @@ fn watch_for_panics(log: net.ConnId) {
 
 fn main() {
   run_broker("1G", run_longest_line_of_editors)
+  run_broker("1G", run_tallest_stack)
   run_broker("1G", run_largest_burst)
   run_broker("128M", run_out_of_memory)
   run_broker("64M", port => run_beside_bystanders(port, pile_up_replies))
