@@ -1,6 +1,6 @@
 // What an editor does to a number, and whether that builds on the number or discards it.
 import json { Json, Number, RawJson }
-import ./amount { Amount, Places, shortest_spelling }
+import ./amount { Amount, Places, rounded_sum, shortest_spelling, ten_to }
 
 const default_places = 6
 
@@ -24,18 +24,46 @@ pub data Adjusted { value: RawJson, discards: Bool }
 
 // `value` is none for a field that's absent.
 pub fn Adjustment.apply(self, value: RawJson?) -> Adjusted fails Misfit {
-  number = Number.of((value else fail Misfit.not_a_number).text()) else fail Misfit.not_a_number
+  claim (fails :not_a_number) == (number_in(value) is none)
+  claim if number_in(value) is some(number)
+      and Amount.read(number) is some(from)
+      and @formula() returns formula
+      and formula.apply(from) returns (to, discards) {
+    succeeds and result == Adjusted { value: to.written(), discards }
+  } else {
+    fails
+  }
+
+  number = number_in(value) else fail Misfit.not_a_number
   (result, discards) = @formula().apply(amount_of(number))
   Adjusted { value: result.written(), discards }
 }
+
+// For claims, which need a value for every input.
+pub fn Adjustment.result_on(self, value: RawJson?) -> Adjusted? {
+  @apply(value) catch _ { none }
+}
+
+fn number_in(value: RawJson?) -> Number? { Number.of((try value).text()) }
 
 // An adjustment whose members have been read, and filled in with their defaults.
 data Formula { times: Amount, plus: Amount, places: Places, min: Amount?, max: Amount? }
 
 fn Adjustment.formula(self) -> Formula fails Misfit {
+  claim succeeds
+    == [@times, @plus, @min, @max].all(member => member is none or read(member) is not none)
+  claim if succeeds {
+    result.times.units.value() == (read(@times)?.units.value() else ten_to(40))
+      and result.plus.units.value() == (read(@plus)?.units.value() else 0)
+      and some(result.places)
+        == (if @places is some(written) { read_places(written) } else { some(6) })
+      and result.min == read(@min)
+      and result.max == read(@max)
+  }
+
   Formula {
-    times: amount_of(@times else Number.from_int(1)),
-    plus: amount_of(@plus else Number.from_int(0)),
+    times: @times.map(amount_of) else Amount.whole(1),
+    plus: @plus.map(amount_of) else Amount.whole(0),
     places: if @places is some(written) {
       read_places(written) else panic("its type says that it can be read")
     } else {
@@ -46,12 +74,22 @@ fn Adjustment.formula(self) -> Formula fails Misfit {
   }
 }
 
+spec fn read(member: Number?) -> Amount? { Amount.read(try member) }
+
 fn amount_of(number: Number) -> Amount fails Misfit {
   Amount.read(number) else fail Misfit.out_of_range
 }
 
 // Returns the new value, and whether the old one was discarded.
 fn Formula.apply(self, value: Amount) -> (Amount, Bool) fails Misfit {
+  spec sum = rounded_sum(value, @times, @plus, @places)
+  spec low = @min?.units.value() else min(sum, @max?.units.value() else sum)
+  spec high = @max?.units.value() else max(sum, low)
+  spec capped = min(max(sum, low), high)
+  claim succeeds == (low <= high and (capped != sum or -ten_to(55) < sum < ten_to(55)))
+  claim if succeeds { result.0.units.value() == capped }
+  claim if succeeds { result.1 == (@times.units.value() == 0 or capped != sum) }
+
   if @min is some(min) and @max is some(max) and max.is_below(min) { fail Misfit.out_of_range }
 
   rounded = value.times_plus(@times, @plus, @places)

@@ -20,30 +20,60 @@ pub data Conflict {
   fields: List<FieldName>,
 }
 
-// Whether the change at `later` is the first to discard the field since the one at `earlier`.
-spec fn is_overwrite(changes: [Change], later: Int, earlier: Int) -> Bool {
-  0 <= earlier < later < changes.size
-    and changes[later].discards
-    and changes[later].field == changes[earlier].field
-    and is_standing(changes, earlier, later)
-}
-
-// Whether no change after the one at `at`, and before the one at `end`, discards its field.
-spec fn is_standing(changes: [Change], at: Int, end: Int) -> Bool {
-  0 <= at < end <= changes.size and every between in at + 1..end {
-    not (changes[between].discards and changes[between].field == changes[at].field)
+// Whether a mod changed a field before `end`, and no change between the two discarded that field.
+spec fn has_standing_change(mod: Name, field: FieldName, changes: [Change], end: Int) -> Bool {
+  any at, change in changes {
+    at < end
+      and change.editor == mod
+      and change.field == field
+      and every between, other in changes {
+        not (at < between < end and other.field == field and other.discards)
+      }
   }
 }
 
 // Whether one event's trail has the one mod overwrite a change by the other.
 spec fn Rivalry.shows_in(self, topic: Name, changes: [Change]) -> Bool {
-  @topic == topic
-    and @overwriter != @overwritten
-    and any later in 0..changes.size, earlier in 0..later {
-      is_overwrite(changes, later, earlier)
-        and changes[later].editor == @overwriter
-        and changes[earlier].editor == @overwritten
-    }
+  opaque
+  @shows_before(topic, changes, changes.size)
+}
+
+spec fn Rivalry.shows_before(self, topic: Name, changes: [Change], end: Int) -> Bool {
+  @topic == topic and @overwriter != @overwritten and any at, change in changes {
+    at < end
+      and change.discards
+      and change.editor == @overwriter
+      and has_standing_change(@overwritten, change.field, changes, at)
+  }
+}
+
+// A mod that only builds on numbers is never counted as overwriting.
+pub proof fn building_never_shows(topic: Name, changes: [Change], rivalry: Rivalry) {
+  require every change in changes { change.editor != rivalry.overwriter or not change.discards }
+  claim not rivalry.shows_in(topic, changes)
+}
+
+// No mod loses its work unnoticed: once other mods have discarded a change, one of them is counted
+// as having overwritten it.
+pub proof fn every_loss_shows(topic: Name, changes: [Change], lost: Int, discarding: Int) {
+  require 0 <= lost < discarding < changes.size
+  require changes[discarding].discards and changes[discarding].field == changes[lost].field
+  require every at in lost + 1..changes.size {
+    changes[at].field != changes[lost].field or changes[at].editor != changes[lost].editor
+  }
+
+  decreases discarding
+  claim any change in changes {
+    Rivalry { topic, overwriter: change.editor, overwritten: changes[lost].editor }.shows_in(
+      topic, changes,
+    )
+  }
+
+  if range_list(lost + 1, discarding)
+        .first_where(at => changes[at].discards and changes[at].field == changes[lost].field)
+      is some(sooner) {
+    every_loss_shows(topic, changes, lost, sooner)
+  }
 }
 
 pub type Tally {
@@ -55,6 +85,9 @@ pub type Tally {
       conflict.rivalry() == rivalry and conflict.events >= 1
     }
   }
+
+  claim every rivalry: Rivalry { @by_rivalry.has(rivalry) == @stalest_first.has(rivalry) }
+  claim @by_rivalry.size() == @stalest_first.size()
 
 spec fn Conflict.rivalry(self) -> Rivalry {
   Rivalry { topic: @topic, overwriter: @overwriter, overwritten: @overwritten }
@@ -80,10 +113,10 @@ pub fn Tally.record(edit self, topic: Name, changes: [Change]) -> List<Conflict>
         == (old self).events_of(rivalry) + Int(rivalry.shows_in(topic, changes))
   }
 
-  // No pair is forgotten while there's room for it.
+  // A pair is forgotten only when 4096 others have clashed and are remembered.
   claim every rivalry: Rivalry {
     is_known = (old @by_rivalry).has(rivalry) or rivalry.shows_in(topic, changes)
-    not is_known or @by_rivalry.has(rivalry) or @stalest_first.size() >= 4096
+    not is_known or @by_rivalry.has(rivalry) or @by_rivalry.size() >= 4096
   }
 
   // A conflict is new just when it shows for the third time.
@@ -102,33 +135,54 @@ pub fn Tally.record(edit self, topic: Name, changes: [Change]) -> List<Conflict>
           == Int(is_counted and (old self).events_of(one) == 2)
     }
 
-    Rivalry { overwriter, overwritten, .. } = rivalry
-    edit conflict = @by_rivalry.get_or_insert(rivalry, Conflict {
-      topic,
-      overwriter,
-      overwritten,
-      events: 0,
-      fields: [],
-    })
+    if @count(rivalry, fields) is some(conflict) { found.push(conflict) }
+  }
 
-    conflict.events += 1
-    all_fields = conflict.fields.filter(field => not fields.has(field)) + fields
-    conflict.fields = all_fields.last_items(max_fields)
-    if conflict.events == min_events { found.push(conflict) }
+  @forget_stalest()
+  found
+}
 
-    @stalest_first.remove(rivalry)
-    @stalest_first.push_back(rivalry)
+// Counts one more event against a pair, and returns its conflict if that's new.
+fn Tally.count(edit self, rivalry: Rivalry, fields: [FieldName]) -> Conflict? {
+  claim every one: Rivalry {
+    @events_of(one) == (old self).events_of(one) + Int(one == rivalry)
+  }
+
+  claim (result is not none) == ((old self).events_of(rivalry) == 2)
+  claim if result is some(conflict) { conflict.rivalry() == rivalry }
+
+  Rivalry { topic, overwriter, overwritten } = rivalry
+  edit conflict = @by_rivalry.get_or_insert(rivalry, Conflict {
+    topic,
+    overwriter,
+    overwritten,
+    events: 0,
+    fields: [],
+  })
+
+  conflict.events += 1
+  all_fields = conflict.fields.filter(field => not fields.has(field)) + fields
+  conflict.fields = all_fields.last_items(max_fields)
+
+  @stalest_first.remove(rivalry)
+  @stalest_first.push_back(rivalry)
+  if conflict.events == min_events { conflict } else { none }
+}
+
+fn Tally.forget_stalest(edit self) {
+  claim every one: Rivalry {
+    @events_of(one) == (old self).events_of(one)
+      or (not @by_rivalry.has(one) and @by_rivalry.size() >= 4096)
   }
 
   while @stalest_first.size() > max_rivalries and @stalest_first.pop_front() is some(stale) {
     invariant every one: Rivalry {
-      not @by_rivalry.has(one) or @events_of(one) == (old self).events_of(one) + Int(shown.has(one))
+      @events_of(one) == (old self).events_of(one)
+        or (not @by_rivalry.has(one) and @by_rivalry.size() >= 4096)
     }
 
     @by_rivalry.remove(stale)
   }
-
-  found
 }
 
 // Returns the conflicts, with the most frequent first.
@@ -146,10 +200,25 @@ fn overwrites(topic: Name, changes: [Change]) -> Map<Rivalry, List<FieldName>> {
 
   // For each field, the editors whose changes are still part of its value.
   var standing = Map<FieldName, List<Name>>(), found = Map<Rivalry, List<FieldName>>()
-  for change in changes {
+  for at, change in changes {
+    invariant every field: FieldName, mod: Name {
+      (standing.get(field) is some(mods) and mods.has(mod))
+        == has_standing_change(mod, field, changes, at)
+    }
+
+    invariant every one: Rivalry { found.has(one) == one.shows_before(topic, changes, at) }
+
     edit editors = standing.get_or_insert(change.field, [])
     if change.discards {
-      for overwritten in editors {
+      for done, overwritten in editors {
+        invariant every one: Rivalry {
+          is_new = one.topic == topic
+            and one.overwriter == change.editor
+            and one.overwritten != change.editor
+            and editors[..done].has(one.overwritten)
+          found.has(one) == (is_new or one.shows_before(topic, changes, at))
+        }
+
         if overwritten == change.editor { continue }
         found.get_or_insert(Rivalry { topic, overwriter: change.editor, overwritten }, [])
           .push(change.field)

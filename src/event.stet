@@ -31,6 +31,8 @@ pub fn Event.outcome(self) -> Outcome {
     result.fields.get(field) == replayed(result.original, result.trail, field)
   }
 
+  claim every change in result.trail { change.follows_from_by() }
+
   // Nothing that the editors did is left out, and nothing is added.
   claim identical(result.original, @passage.trail.original)
   claim result.trail == @passage.trail.changes and result.canceled == @passage.cancellation

@@ -110,6 +110,7 @@ pub spec fn Passage.has_taken(
       @has_ended_turn(earlier, if is_change { :amended } else { :passed }, now)
         and @trail.is_amended_from(earlier.trail, set, adjust, remove)
         and @trail.extends(earlier.trail, editor)
+        and @trail.has_adjustments_since(earlier.trail, adjust)
         and @cancellation is none
     }
     :cancel(reason) => @has_ended_turn(earlier, :canceled, now)

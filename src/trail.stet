@@ -22,6 +22,12 @@ pub data Change {
 
 pub Change is Json { skip discards }
 
+// Whether `to` and `discards` are just what `by` gives on `from`. A change with no `by` discards.
+pub spec fn Change.follows_from_by(self) -> Bool {
+  by = @by else return @discards
+  by.value.result_on(@from) is some(result) and @to == result.value and @discards == result.discards
+}
+
 // What a field holds after `changes` are replayed, in order, on `original`.
 pub spec fn replayed(original: Fields, changes: [Change], field: FieldName) -> RawJson? {
   last = changes.last() else return original.get(field)
@@ -41,6 +47,8 @@ pub type Trail {
     change.from == replayed(@original, @changes[..i], change.field)
       and not are_equal(change.from, change.to)
   }
+
+  claim every change in @changes { change.follows_from_by() }
 
 // Whether a field is absent both times, or holds one JSON value however that's spelled.
 pub spec fn are_equal(first: RawJson?, second: RawJson?) -> Bool {
@@ -70,7 +78,8 @@ pub fn Trail.size_of_changes(self) -> Int {
 // Sets some fields, then adjusts some, and then removes others.
 pub fn Trail.amend(edit self, editor: Name, set: Fields, adjust: Adjustments, remove: [FieldName])
     fails AdjustError {
-  require adjust.all((field, _) => not set.has(field))
+  require every field, _ in adjust { not set.has(field) }
+  require every field in remove { not adjust.has(field) }
 
   // It's refused just if a field can't be adjusted, and then nothing changes.
   claim succeeds == (old self).can_adjust(adjust)
@@ -83,7 +92,10 @@ pub fn Trail.amend(edit self, editor: Name, set: Fields, adjust: Adjustments, re
     (@changes.size > (old @changes).size) == (old self).is_changed_by(set, adjust, remove)
   }
 
+  claim @has_adjustments_since(old self, adjust)
+
   results = @results_of(adjust)
+  prove every field, _ in results { not set.has(field) }
   for field, value in set {
     invariant every one: FieldName {
       is_set =
@@ -95,10 +107,25 @@ pub fn Trail.amend(edit self, editor: Name, set: Fields, adjust: Adjustments, re
       not _rest.has(one) and not are_equal((old @fields).get(one), to)
     }
 
+    invariant @has_adjustments_since(old self, adjust)
+
     @write(editor, field, value)
   }
 
   for field, result in results {
+    invariant every one: FieldName {
+      asked = (old self).asked_for(one, set, adjust)
+      is_written = not _rest.has(one) and not are_equal((old @fields).get(one), asked)
+      @fields.get(one) == if is_written { asked } else { (old @fields).get(one) }
+    }
+
+    invariant (@changes.size > (old @changes).size)
+      == ((old self).is_changed_by(set, Map(), []) or any one, adjusted in results {
+        not _rest.has(one) and not are_equal((old @fields).get(one), adjusted.value)
+      })
+
+    invariant @has_adjustments_since(old self, adjust)
+
     @write(editor, field, result.value, Frozen.of(adjust[field]), result.discards)
   }
 
@@ -106,12 +133,20 @@ pub fn Trail.amend(edit self, editor: Name, set: Fields, adjust: Adjustments, re
     invariant @is_amended_from(old self, set, adjust, remove[..at])
     invariant (@changes.size > (old @changes).size)
       == (old self).is_changed_by(set, adjust, remove[..at])
+    invariant @has_adjustments_since(old self, adjust)
 
     @write(editor, field, none)
   }
 }
 
 fn Trail.results_of(self, adjust: Adjustments) -> Map<FieldName, Adjusted> fails AdjustError {
+  claim succeeds == @can_adjust(adjust)
+  claim if succeeds {
+    every field: FieldName {
+      result.get(field) == adjust.get(field)?.result_on(@fields.get(field))
+    }
+  }
+
   var results = Map<FieldName, Adjusted>()
   for field, adjustment in adjust {
     results[field] = adjustment.apply(@fields.get(field)) catch misfit {
@@ -123,16 +158,14 @@ fn Trail.results_of(self, adjust: Adjustments) -> Map<FieldName, Adjusted> fails
 }
 
 pub spec fn Trail.can_adjust(self, adjust: Adjustments) -> Bool {
-  every field, adjustment in adjust { adjustment.apply(@fields.get(field)) succeeds }
+  every field, adjustment in adjust { adjustment.result_on(@fields.get(field)) is not none }
 }
 
 // What an amendment asks a field to hold, unless it removes the field.
 spec fn Trail.asked_for(self, field: FieldName, set: Fields, adjust: Adjustments) -> RawJson? {
-  if adjust.get(field) is some(adjustment) and adjustment.apply(@fields.get(field)) returns result {
-    return result.value
-  }
-
-  set.get(field) else @fields.get(field)
+  adjust.get(field)?.result_on(@fields.get(field))?.value
+    else set.get(field)
+    else @fields.get(field)
 }
 
 // Whether an amendment asks for anything that isn't so already.
@@ -169,6 +202,14 @@ pub spec fn Trail.is_amended_from(
   }
 }
 
+// Whether each change since `earlier` has its field's adjustment as its `by`, and otherwise has
+// none.
+pub spec fn Trail.has_adjustments_since(self, earlier: Trail, adjust: Adjustments) -> Bool {
+  every i in earlier.changes.size..@changes.size {
+    @changes[i].by.map(by => by.value) == adjust.get(@changes[i].field)
+  }
+}
+
 // Whether this is `earlier`, with some more changes by `editor`.
 pub spec fn Trail.extends(self, earlier: Trail, editor: Name) -> Bool {
   identical(@original, earlier.original)
@@ -185,11 +226,23 @@ fn Trail.write(
   by: Frozen<Adjustment>? = none,
   discards: Bool = true,
 ) {
+  proved require Change {
+    editor,
+    field,
+    from: @fields.get(field),
+    to,
+    by,
+    discards,
+  }.follows_from_by()
+
   claim @extends(old self, editor)
   claim if are_equal((old @fields).get(field), to) {
     identical(self, old self)
   } else {
-    @fields.get(field) == to and @changes.size == (old @changes).size + 1
+    @fields.get(field) == to
+      and @changes
+        == old @changes
+          + [Change { editor, field, from: (old @fields).get(field), to, by, discards }]
   }
 
   claim every other: FieldName {
