@@ -44,7 +44,7 @@ Each request gets one reply, in order. A member marked `?` may be left out.
 | `unsubscribe` | `topic`, `role` | `ok` | Leaves it, as disconnecting does. |
 | `publish` | `topic`, `fields`, `deadline_ms?` | `published` | Starts an event. Each editor gets `deadline_ms` to answer: 1 to 60000, and 100 by default. |
 | `pass` | `event` | `ok` | Answers a turn with no change. |
-| `amend` | `event`, `set?`, `remove?` | `ok` | Answers with an object of fields to set, and a list of fields to remove. |
+| `amend` | `event`, `set?`, `adjust?`, `remove?` | `ok` | Answers with an object of fields to set, an object of [adjustments](#adjusting-a-number), and a list of fields to remove. A field can be in only one of them. |
 | `cancel` | `event`, `reason?` | `ok` | Answers by canceling the event. Later editors don't see it. |
 | `report` | | `report` | Lists the `conflicts`, most frequent first. |
 
@@ -53,11 +53,11 @@ These messages can arrive at any time, between replies:
 - **`turn`** asks an editor to answer, and shows the event as the editors before it left it.
 - **`outcome`** goes to the topic's observers and to the publisher.
   - `canceled`, if it's there, has the `editor` that canceled the event, and any `reason`.
-  - `trail` lists the changes. To replay one on `original`, set its `field` to `to`, or remove the field if there's no `to`.
+  - `trail` lists the changes. To replay one on `original`, set its `field` to `to`, or remove the field if there's no `to`. An amendment's changes are listed as `set`, then `adjust`, then `remove`, each in the order written. An adjusted change also has its adjustment, as `by`.
   - `turns` gives each editor's verdict: `passed`, `amended`, `canceled`, `late` or `left`.
 - **`conflict`** goes to both mods and to the topic's observers, the third time that an event of that topic has one mod overwrite the other's change. It has the `topic`, the `overwriter`, the `overwritten`, the number of `events` and the latest `fields`, as each entry of a report does.
 
-A request that's **`refused`** changes nothing. Its `reason` is `circular` (with a `circle` of mods that each must precede the next), `too_late`, `not_your_turn`, `already_named`, or one of the limits below.
+A request that's **`refused`** changes nothing. Its `reason` is `circular` (with a `circle` of mods that each must precede the next), `too_late`, `not_your_turn`, `not_a_number` or `out_of_range` (with a `field`), `already_named`, or one of the limits below.
 
 A **`goodbye`** ends the connection. Its `reason` is `bad_request` (with a `detail`), `name_taken`, `line_too_long`, `timed_out`, `too_slow`, `full` or `shutting_down`.
 
@@ -67,7 +67,7 @@ A **`goodbye`** ends the connection. Its `reason` is `bad_request` (with a `deta
 | 64 names in `before` and in `after`, and 32 levels of nesting in a request | `bad_request` |
 | 64 KiB in a request | `line_too_long` |
 | 256 fields and 64 KiB of values in an event | `event_too_large` |
-| 4096 changes and 1 MiB of values in a trail | `trail_too_long` |
+| 4096 changes and 1 MiB of `from`, `to` and `by` in a trail | `trail_too_long` |
 | 256 editors of a topic | `too_many_editors` |
 | 1024 subscriptions for a mod | `too_many_subscriptions` |
 | 1024 unsettled events for a publisher | `too_many_events` |
@@ -75,26 +75,52 @@ A **`goodbye`** ends the connection. Its `reason` is `bad_request` (with a `deta
 | Unread messages that are both over 16 MiB and over 5 s old, checked every second | `too_slow` |
 | 72% of that memory, for the mod with the most unread, if that's over 64 KiB | `too_slow` |
 
+NOTES.md ends with two known limits: the largest topic pauses the others, and too many fights hide each other.
+
+## Adjusting a number
+
+A mod that scales or shifts a number should say so, and it then isn't reported as fighting with the mods before it.
+
+    tax > {"type":"amend","event":1,"adjust":{"price":{"times":0.9,"plus":5,"min":1}}}
+
+An adjustment has one or more of these members, which are numbers. They apply in this order, however they're written:
+
+1. `times` multiplies the field's value.
+2. `plus` is added.
+3. `places` rounds to that many decimals, with halves away from zero. It's a whole number from 0 to 9, and 6 by default.
+4. `min` replaces a result that's below it, and `max` one that's above it.
+
+The arithmetic is decimal and exact. A result is written with no exponent, no trailing zeros after the point, and no minus on zero.
+
+A change *discards* if it's a `set`, a `remove`, an adjustment whose `times` is zero, or one whose result `min` or `max` replaced. It then overwrites each earlier change to that field in the event, back to and including the last that discarded. Any other adjustment overwrites nothing.
+
+A refusal names the first adjusted field that fails, and the editor may answer again within the same deadline:
+
+- **`not_a_number`** if the field is absent, or doesn't hold a JSON number.
+- Otherwise **`out_of_range`** if `min` is above `max`, or if the field's value, a member or the final result is 10^15 or more in magnitude, or has a nonzero digit beyond its 40th decimal.
+
 ## What's proved, and what's tested
 
 Proved, for every input:
 
 - **Order.** A topic's order honors every `before` and `after` that its editors sent, even around a mod that's absent, and a new declaration neither loses nor repeats an editor. So no circle is ever accepted. A declaration is refused as circular only if there really is a circle among those editors, and the order then stays as it was.
 - **Turns.** An event starts as it was published, with its topic's order, and moves along it one editor at a time. A `turn` is queued only for the editor whose turn it is, and shows the fields as the editors before it left them.
-- **Late answers.** The broker takes an answer as coming from the name that its connection holds, and judges it by the clock. One that's late, out of turn or after a cancel is refused, and changes no event's fields or trail. Any other is refused only for its size, or because memory is short. No outcome shows a change by an editor whose verdict isn't `amended`.
-- **What an answer does.** An amendment sets and removes just the fields that it names, and is `passed` just if they were already so. A pass changes no field. A cancel ends the event, with its editor and reason. Nothing but an answer changes or cancels an event, and no turn is repeated or given more time.
+- **Late answers.** The broker takes an answer as coming from the name that its connection holds, and judges it by the clock. One that's late, out of turn or after a cancel is refused, and changes no event's fields or trail. Any other is refused only for its size, for an adjustment that can't be made, or because memory is short. No outcome shows a change by an editor whose verdict isn't `amended`.
+- **What an answer does.** An amendment sets, adjusts and removes just the fields that it names, and is `passed` just if they were already so. If one of its adjustments can't be made, it changes nothing. A pass changes no field. A cancel ends the event, with its editor and reason. Nothing but an answer changes or cancels an event, and no turn is repeated or given more time.
 - **Trails.** An outcome has all of its event's changes and verdicts, and replaying its trail on its original gives exactly its fields. Each change has the editor that made it, and the value that it replaced.
+- **Adjustments.** A change's `by` is the adjustment that its editor sent for that field, and other changes have none. Its `to` is what that gives on its `from`: the exact product and sum, rounded and then capped as above. It discards just if its `times` is zero or a cap replaced its result, and any other change always does. Once its numbers have been read, an adjustment is refused just if `min` is above `max`, or its result is out of range. Reading and writing those numbers is only tested.
 - **Outcomes.** An event is never dropped without an outcome while the broker runs, and never has two. The same line is handed once to the outbox of the publisher and of each observer on the topic's list, and to no other.
-- **Conflicts.** Each event's trail is counted once, unless it was canceled. That adds one to each remembered pair in which one mod overwrote the other, and to no other pair. It gives a new conflict just when a pair's count reaches three. No pair is forgotten until the list of recent ones has 4096.
+- **Conflicts.** Each event's trail is counted once, unless it was canceled. That adds one to each remembered pair in which one mod overwrote the other, and to no other pair. A mod whose changes don't discard is never counted as overwriting. If other mods discard a mod's last change to a field, it's counted as overwritten. An event gives a new conflict just when a pair's count reaches three. A pair is forgotten only when 4096 others have clashed and are remembered.
 
 The proofs begin at a request that has been parsed, and end at a line that's handed to an outbox. They're about calls that return, so they don't rule out a panic, or say that anything happens soon. They trust Stet's libraries to drop the changes of a request that's refused, and to tell whether two JSON values are equal.
 
 Only tested:
 
 - That JSON is read and written faithfully, that each request is carried out and gets one reply with the right reason, and that an outbox's lines reach its mod whole and in order.
+- That a number's digits are read as its exact value, that just those out of range are refused, and that a result is written exactly. Also which `field` a refusal names, and the order of an amendment's changes.
 - Who is on a topic's list of observers, and whether an editor has left since an event was published.
 - That the timer runs, so that a late, departed or stuck mod holds nobody up past its deadline.
-- Which pairs are on that list, which fields are remembered, who is told of a conflict, and the `report`.
+- Which pair is forgotten first, which fields are remembered, who is told of a conflict, and the `report`.
 - That unread messages and ended turns can't use up the memory that other mods need.
 - The limits, the goodbyes, and that a request doesn't copy the state of other mods, topics and events.
 
