@@ -198,8 +198,9 @@ pub fn Tally.report(self) -> List<Conflict> {
 fn overwrites(topic: Name, changes: [Change]) -> Map<Rivalry, List<FieldName>> {
   claim every rivalry: Rivalry { result.has(rivalry) == rivalry.shows_in(topic, changes) }
 
-  // For each field, the editors whose changes are still part of its value.
-  var standing = Map<FieldName, List<Name>>(), found = Map<Rivalry, List<FieldName>>()
+  // For each field, the editors whose changes are still part of its value. Their names are
+  // borrowed, which makes up for the cost of the lists.
+  var standing = Map<FieldName, List<read Name>>(), found = Map<Rivalry, List<FieldName>>()
   for at, change in changes {
     invariant every field: FieldName, mod: Name {
       (standing.get(field) is some(mods) and mods.has(mod))
