@@ -1,7 +1,7 @@
 # Notes
 
 ## Open questions
-- **Does rounding discard?** `{"places":0}` can undo an earlier mod's `{"plus":0.4}`, and `{"times":1e-9}` can round a whole stack to 0. The ticket's list of what discards has neither, so neither is reported.
+- **What if a priority contradicts a `before` or an `after`?** Say `a` has priority 10 and `"after":["z"]`, `m` has 5, and `z` has 0. The ticket puts `a` ahead of `z`, which rule 1 forbids, and rule 2 forbids refusing it as circular. So the declaration wins, and `z` moves up: `z`, `a`, `m`. That takes `z` past `m` too, and can take a cap past the mods that it should follow. Should `a` move down instead, or be refused for a new reason?
 
 ## Rules that must always hold
 1. My mod runs before the mods that it said it precedes, and after those that it said it follows.
@@ -15,10 +15,14 @@
 9. A mod that only builds on a number is never reported as overwriting. In an event that isn't canceled, every mod whose change is discarded is counted as overwritten.
 10. An adjusted change's `to` is exactly what its `by` gives on its `from`.
 11. A refused amendment changes no field, even one that it rightly set or adjusted.
+12. A topic on which nobody gives a priority runs in the order that names and declarations alone give.
+13. A refused `subscribe` leaves the mod's priority as it was.
 
 ## Other rules
 - Declarations belong to one topic, and may name mods that are absent. If one editor precedes an absent mod and another follows it, they run in that order, and a circle through it is refused.
-- Editors are placed in order of name, each after first placing those that must precede it. When one leaves, the rest keep their order until an editor next subscribes.
+- Editors are placed from the highest priority to the lowest, and then in order of name, each after first placing those that must precede it, whatever their priority.
+- When an editor leaves, the rest keep their order until an editor next subscribes. But if it ran behind a lower priority or ahead of a higher one, they're placed afresh, so that nobody stays moved up for a declaration that's gone.
+- A `priority` with an exponent, such as `1e2`, is a bad request, as a `deadline_ms` is. So is `null`.
 - An event keeps the order that stood when it was published. An editor that leaves loses its turn at once, even if it comes back. If it leaves just as its deadline passes, its verdict may be `left` or `late`.
 - An outcome goes to whoever is observing when the event settles, and to whoever then has its publisher's name. An event outlives its publisher.
 - Events don't wait for each other, so an editor may publish during its turn, and outcomes may arrive out of order.
@@ -37,4 +41,4 @@
 - A mod is out of its topics as soon as the broker stops reading from it. It keeps its name for up to 5 s more, while its last messages are written. If it doesn't read them by then, its last line may be cut short, with no goodbye.
 - A shutdown drops unsettled events, and event numbers start again from 1.
 - Known limit: if more than 4096 pairs fight in rotation, each is forgotten before its third event, and none is reported.
-- Known limit: the largest topic pauses the others. With 256 editors that each name 128 mods, a `subscribe` stops the broker for about 40 ms, and for 11 s if they all send one at once. Deadlines run meanwhile.
+- Known limit: the largest topic pauses the others. With 256 editors that each name 128 mods, a `subscribe` stops the broker for about 40 ms, and for 11 s if they all send one at once. A departure that has the rest placed afresh costs as much as a `subscribe`. Deadlines run meanwhile.

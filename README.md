@@ -92,7 +92,7 @@ An adjustment has one or more of these members, which are numbers. They apply in
 
 The arithmetic is decimal and exact. A result is written with no exponent, no trailing zeros after the point, and no minus on zero.
 
-A change *discards* if it's a `set`, a `remove`, an adjustment whose `times` is zero, or one whose result `min` or `max` replaced. It then overwrites each earlier change to that field in the event, back to and including the last that discarded. Any other adjustment overwrites nothing.
+A change *discards* if it's a `set`, a `remove`, an adjustment whose `times` is zero, or one whose result `min` or `max` replaced. It then overwrites each earlier change to that field in the event, back to and including the last that discarded. Any other adjustment overwrites nothing. Rounding doesn't discard, even where it undoes an earlier mod's work, as `{"places":0}` does after `{"plus":0.4}`. Every adjustment rounds, so counting that would report harmless mods.
 
 A refusal names the first adjusted field that fails, and the editor may answer again within the same deadline:
 
