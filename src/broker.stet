@@ -251,7 +251,13 @@ fn Broker.subscribe(edit self, edit tx: Tx, mod: Name, request: Subscribe) {
   match request.role {
     :observer => topic.observers.add(mod)
     :editor => {
-      editor = Editor { name: mod, before: Set.of(request.before), after: Set.of(request.after) }
+      editor = Editor {
+        name: mod,
+        before: Set.of(request.before),
+        after: Set.of(request.after),
+        priority: request.priority,
+      }
+
       topic.lineup.declare(editor) catch circle {
         fail Refusal { reason: :circular, circle: circle.editors.map(one => one.name) }
       }
@@ -264,7 +270,12 @@ fn Broker.subscribe(edit self, edit tx: Tx, mod: Name, request: Subscribe) {
 }
 
 spec fn declared_by(mod: Name, request: Subscribe) -> Editor {
-  Editor { name: mod, before: Set.of(request.before), after: Set.of(request.after) }
+  Editor {
+    name: mod,
+    before: Set.of(request.before),
+    after: Set.of(request.after),
+    priority: request.priority,
+  }
 }
 
 fn Broker.unsubscribe(edit self, edit tx: Tx, mod: Name, subscription: Subscription) {

@@ -231,6 +231,7 @@ type Stat = damage | speed
 type Known = a | b | c | absent
 type Declaration = before(Known) | after(Known)
 type Declarations = List<Declaration> where it.size <= 2
+type Rank = Int where -1 <= it <= 1
 type Age = Int where 0 <= it <= 2
 type Ticks = Int where 1 <= it <= 3
 
@@ -263,7 +264,7 @@ type Move = pass | cancel(has_reason: Bool) | amend(Writes, Tweaks)
 // An answer is to the event that's `age` before the latest, and by default from whoever has its
 // turn. In a fight, each editor of a new event overwrites the one before it, unless it tweaks.
 type Step =
-  | edit_topic(Player, Kind, Declarations)
+  | edit_topic(Player, Kind, Declarations, Rank)
   | observe(Player, Kind)
   | unsubscribe(Player, Kind, protocol.Role)
   | connect_or_leave(Player)
@@ -306,7 +307,7 @@ fn Move.request(self, event: Int) -> Request {
   }
 }
 
-fn editor_subscription(kind: Kind, declarations: Declarations) -> Request {
+fn editor_subscription(kind: Kind, declarations: Declarations, priority: Rank) -> Request {
   var before = List<Name>(), after = List<Name>()
   for declaration in declarations {
     match declaration {
@@ -315,7 +316,7 @@ fn editor_subscription(kind: Kind, declarations: Declarations) -> Request {
     }
   }
 
-  :subscribe(Subscribe { topic: kind.name, role: :editor, before, after })
+  :subscribe(Subscribe { topic: kind.name, role: :editor, before, after, priority })
 }
 
 // The model doesn't say which circle a refusal names, so that's left out.
@@ -349,8 +350,8 @@ fn fight(edit model: Model, kind: Kind, stat: Stat, second_tweak: Tweak?, last_m
 
 fn take_step(edit model: Model, step: Step) {
   match step {
-    :edit_topic(player, kind, declarations) =>
-      send_to_both(edit model, player.name, editor_subscription(kind, declarations))
+    :edit_topic(player, kind, declarations, priority) =>
+      send_to_both(edit model, player.name, editor_subscription(kind, declarations, priority))
     :observe(player, kind) => send_to_both(edit model, player.name, :subscribe(Subscribe {
       topic: kind.name,
       role: :observer,
@@ -432,7 +433,7 @@ fn busy_start() -> List<Step> {
   var steps = List<Step>()
   for player in Player.all {
     steps.push(:connect_or_leave(player))
-    for kind in Kind.all { steps.push(:edit_topic(player, kind, [])) }
+    for kind in Kind.all { steps.push(:edit_topic(player, kind, [], 0)) }
   }
 
   for kind in Kind.all {

@@ -651,8 +651,7 @@ test "a change that discards overwrites back to the last one that did" with scen
         ("e", `"remove":["damage"]`),
       ])
 
-      expect outcome.trail.map(change => change.to?.json() else "absent").join(" ")
-        == "20 40 7 8 absent"
+      expect steps_of(outcome) == "20 40 7 8 absent"
     }
 
     expect conflicts_in_report()
@@ -674,6 +673,130 @@ test "a cap overwrites only when it replaces the result" with scenarios {
     }
 
     expect conflicts_in_report() == ["ward over rage in 3"]
+  })
+}
+
+fn priority(value: Int) -> Text { ",\"priority\":{value}" }
+
+// What each change in an outcome's trail left its field at.
+fn steps_of(outcome: Outcome) -> Text {
+  outcome.trail.map(change => change.to?.json() else "absent").join(" ")
+}
+
+test "a cap with a low priority goes last, and a new priority only affects later events"
+    with scenarios {
+  with_server(() => {
+    join_editor("ward", priority(-100))
+    for mod in ["zeal", "game"] { join(mod) }
+    expect send("zeal", edit_hits())
+      == [`{"type":"subscribed","topic":"hit","editors":["zeal","ward"]}`]
+    zeal = ("zeal", `"adjust":{"damage":{"times":3}}`)
+    ward = ("ward", `"adjust":{"damage":{"max":30}}`)
+    expect steps_of(play(`{"damage":40}`, [zeal, ward])) == "120 30"
+
+    start_event(`{"damage":40}`, [])
+    expect send("ward", edit_hits()) == [subscribed(["ward", "zeal"])]
+    for (mod, members) in [zeal, ward] { expect send(mod, amend(members, 2)).has(ok) }
+    expect steps_of(only_outcome(receive("game"))) == "120 30"
+    expect steps_of(play(`{"damage":40}`, [ward, zeal])) == "30 90"
+  })
+}
+
+test "a base value with a high priority goes first, and overwrites nobody" with scenarios {
+  with_server(() => {
+    join_editor("axe")
+    join_editor("bow", priority(0))
+    for mod in ["rebalance", "game"] { join(mod) }
+    expect send("rebalance", edit_hits(priority(100))) == [subscribed(["rebalance", "axe", "bow"])]
+    for _ in 0..3 {
+      outcome = play(`{"damage":10}`, [
+        ("rebalance", `"set":{"damage":12}`),
+        ("axe", `"adjust":{"damage":{"plus":5}}`),
+        ("bow", `"adjust":{"damage":{"times":2}}`),
+      ])
+
+      expect json.encode(outcome.fields) == `{"damage":34}`
+    }
+
+    expect conflicts_in_report().is_empty()
+  })
+}
+
+test "ties go by declaration and name, when mods subscribe at once in any order" with scenarios {
+  with_server(() => {
+    editors: List<(Text, Text)> = [
+      ("a", priority(5) + `,"after":["c"]`),
+      ("b", priority(5)),
+      ("c", priority(5)),
+      ("d", priority(1000)),
+      ("e", priority(-1000)),
+      ("f", ""),
+    ]
+    for (mod, _) in editors { join(mod) }
+    replies = simulate(
+      only: [],
+      () => tasks.map(editors, ((mod, members)) => send(mod, edit_hits(members))),
+    )
+    expect replies.count(reply => reply == [subscribed(["d", "c", "a", "b", "f", "e"])]) == 1
+  })
+}
+
+test "a priority belongs to one topic, and goes when its editor leaves" with scenarios {
+  with_server(() => {
+    edit_prices = edit_hits().replace("hit", "price")
+    join_editor("b")
+    _ = send("b", edit_prices)
+    join("a")
+    expect send("a", edit_hits(priority(-1))) == [subscribed(["b", "a"])]
+    expect send("a", edit_prices) == [subscribed(["a", "b"]).replace("hit", "price")]
+
+    // Observing the topic as well doesn't put it back to 0.
+    expect send("a", observe_hits) == [subscribed(["b", "a"])]
+    if each(true, false) {
+      expect send("a", `{"type":"unsubscribe","topic":"hit","role":"editor"}`) == [ok]
+    } else {
+      close("a")
+      wait(1s)
+      join("a")
+    }
+
+    expect send("a", edit_hits()) == [subscribed(["a", "b"])]
+  })
+}
+
+test "a refused subscription leaves the mod's priority as it was" with scenarios {
+  with_server(() => {
+    (first_priority, order): (Text, List<Text>) =
+      each(("", ["a", "b", "c"]), (priority(-1), ["a", "c", "b"]))
+    join_editor("a")
+    join_editor("b", first_priority)
+    expect send("b", edit_hits(`,"priority":9,"before":["x"],"after":["x"]`))
+      == [`{"type":"refused","reason":"circular","circle":["b"]}`]
+    join("c")
+    expect send("c", edit_hits()) == [subscribed(order)]
+  })
+}
+
+test "a priority is a whole number from -1000 to 1000, and an observer's is 0" with scenarios {
+  with_server(() => {
+    join("a")
+    expect send("a", edit_hits(priority(0)).replace("editor", "observer")) == [subscribed([])]
+
+    (role, value) = each(
+      ("editor", "1001"),
+      ("editor", "-1001"),
+      ("editor", "1.5"),
+      ("editor", "1.0"),
+      ("editor", "1e2"),
+      ("editor", `"1"`),
+      ("editor", "null"),
+      ("observer", "1"),
+      ("observer", "-1"),
+    )
+
+    reply = write_bytes("a", edit_hits(`,"priority":` + value).replace("editor", role) + "\n", 1s)
+    expect reply.bytes().starts_with(`{"type":"goodbye","reason":"bad_request","detail":"`)
+    expect reply.is_closed()
   })
 }
 

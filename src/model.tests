@@ -120,15 +120,21 @@ fn place(editor: Member, editors: [Member], edit order: List<Member>, depth: Int
   true
 }
 
+// Returns none if there's a circle.
+fn placed(editors: [Member]) -> List<Member>? {
+  ranked = editors.sorted_by(member => member.mod).sorted_by(member => -member.asked.priority)
+  var order = List<Member>()
+  for member in ranked {
+    if not place(member, ranked, edit order, 0) { return none }
+  }
+
+  order
+}
+
 fn Model.subscribe(edit self, new: Member) {
   Subscribe { topic, role, .. } = new.asked
   peers = @members.filter(member => member.is_in(topic, role) and member.mod != new.mod)
-  by_name = (peers + [new]).sorted_by(member => member.mod)
-  var order = List<Member>()
-  for member in by_name {
-    if not place(member, by_name, edit order, 0) { return @refuse(new.mod, :circular) }
-  }
-
+  order = placed(peers + [new]) else return @refuse(new.mod, :circular)
   @members = @members.filter(member => not member.is_in(topic, role)) + order
   @send(new.mod, :subscribed(Subscribed { topic, editors: @names(topic, :editor) }))
 }

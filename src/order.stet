@@ -1,8 +1,11 @@
-// Puts a topic's editors in an order that honors their declarations.
+// Puts a topic's editors in an order that honors their declarations, and then their priorities.
 import ./name { Name }
 
+// The higher it is, the earlier an editor runs.
+pub type Priority = Int where -1000 <= it <= 1000
+
 // An editor's declaration: it has to run before some mods, and after others.
-pub data Editor { name: Name, before: Set<Name>, after: Set<Name> }
+pub data Editor { name: Name, before: Set<Name>, after: Set<Name>, priority: Priority }
 
 // Editors of which each must precede the next, and the last must precede the first.
 pub data Circle { editors: List<Frozen<Editor>> }
@@ -62,7 +65,7 @@ pub fn Lineup.declare(edit self, editor: Editor) fails Circle {
   @editors = arrange(@editors_with(editor))
 }
 
-// Returns the editors in order of name, with `editor` in place of any that has its name.
+// Returns the editors in order of rank, with `editor` in place of any that has its name.
 fn Lineup.editors_with(self, editor: Editor) -> List<Frozen<Editor>> {
   claim is_permutation(
     result,
@@ -71,7 +74,12 @@ fn Lineup.editors_with(self, editor: Editor) -> List<Frozen<Editor>> {
 
   var editors = @editors.filter(other => other.name != editor.name)
   editors.push(Frozen.of(editor))
-  editors.sort_by(other => other.name[..])
+  ranked(editors)
+}
+
+// Sorts editors from the highest priority to the lowest, and those of one priority by name.
+fn ranked(take editors: List<Frozen<Editor>>) -> List<Frozen<Editor>> {
+  editors.sort_by(editor => (-editor.priority, editor.name[..]))
   editors
 }
 

@@ -1,5 +1,5 @@
-fn editor(name: Name, before: [Name] = [], after: [Name] = []) -> Editor {
-  Editor { name, before: Set.of(before), after: Set.of(after) }
+fn editor(name: Name, before: [Name] = [], after: [Name] = [], priority: Priority = 0) -> Editor {
+  Editor { name, before: Set.of(before), after: Set.of(after), priority }
 }
 
 fn order_of(editors: [Editor]) -> List<Name> {
@@ -32,9 +32,35 @@ test "a circle leaves out editors that only wait for it" {
   expect circle_in(editors) == ["c", "b"]
 }
 
+test "ties go by declaration and name, whichever of six editors subscribes first" {
+  var waiting: List<Editor> = [
+    editor("a", after: ["c"], priority: 5),
+    editor("b", priority: 5),
+    editor("c", priority: 5),
+    editor("d", priority: 1000),
+    editor("e", priority: -1000),
+    editor("f"),
+  ]
+  var editors = List<Editor>()
+  while not waiting.is_empty() { editors.push(waiting.remove(each(0..waiting.size))) }
+  expect order_of(editors) == ["d", "c", "a", "b", "f", "e"]
+}
+
+test "a declaration outranks a priority, and moves up just the editors that have to go first" {
+  others = [editor("b", priority: 20), editor("m", priority: 5), editor("x")]
+  (first, second) = each(
+    (editor("z"), editor("a", after: ["z"], priority: 10)),
+    (editor("z", before: ["a"]), editor("a", priority: 10)),
+    (editor("z", before: ["absent"]), editor("a", after: ["absent"], priority: 10)),
+  )
+
+  expect order_of(others + [first, second]) == ["b", "z", "a", "m", "x"]
+}
+
 type Mod = a | b | c | d | e
 type Few = List<Mod> where it.size <= 2
-type Step = declare(mod: Mod, before: Few, after: Few) | withdraw(Mod)
+type Rank = Int where -1 <= it <= 1
+type Step = declare(mod: Mod, before: Few, after: Few, priority: Rank) | withdraw(Mod)
 
 // Each pair of names that a declaration puts in order, whether or not they're both editors.
 fn declared_pairs(editors: [Editor]) -> List<(Name, Name)> {
@@ -53,12 +79,28 @@ fn has_circle(editors: [Editor]) -> Bool {
   not pairs.is_empty()
 }
 
+// The highest priority first, with each one's editors placed as if they were alone and had none.
+fn order_by_priority(editors: [Editor]) -> List<Name> {
+  [1, 0, -1].flat_map(priority => {
+    order_of(editors
+      .filter(one => one.priority == priority)
+      .map(one => Editor { ..one, priority: 0 }))
+  })
+}
+
+fn honors(names: [Name], editors: [Editor]) -> Bool {
+  editors.all(first => editors.all(second => {
+    not must_precede(first, second)
+      or names.find(first.name) is some(at) and names[at + 1..].has(second.name)
+  }))
+}
+
 test "a lineup honors every declaration, and refuses just the circular ones" (steps: List<Step>) {
   var lineup = Lineup(), model = List<Editor>()
   for step in steps {
     match step {
-      :declare(mod, before, after) => {
-        new = editor(mod.name, before.map(one => one.name), after.map(one => one.name))
+      :declare(mod, before, after, priority) => {
+        new = editor(mod.name, before.map(one => one.name), after.map(one => one.name), priority)
         wanted = model.filter(one => one.name != mod.name) + [new]
         if has_circle(wanted) {
           expect lineup.declare(new) fails Circle { .. }
@@ -66,6 +108,10 @@ test "a lineup honors every declaration, and refuses just the circular ones" (st
           lineup.declare(new)
           model = wanted
           expect lineup.names() == order_of(model.reversed())
+
+          // Only a declaration that it would break overrides the order of priorities.
+          by_priority = order_by_priority(model)
+          expect (lineup.names() == by_priority) == honors(by_priority, model)
         }
       }
       :withdraw(mod) => {

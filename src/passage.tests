@@ -8,7 +8,10 @@ fn damage(amount: Int) -> Fields { Map.of_pairs([("damage", json.encode_raw(amou
 // A hit for 10, which the editors a, b and c have 100 ms each to answer.
 fn hit() -> Passage {
   var lineup = Lineup()
-  for name in ["a", "b", "c"] { lineup.declare(Editor { name, before: Set(), after: Set() }) }
+  for name in ["a", "b", "c"] {
+    lineup.declare(Editor { name, before: Set(), after: Set(), priority: 0 })
+  }
+
   Passage(lineup, damage(10), 100ms, at(0s))
 }
 

@@ -2,6 +2,7 @@
 import json { Json }
 import ./conflicts { Conflict }
 import ./name { Name }
+import ./order { Priority }
 import ./passage { Answer, Cancellation, Verdict }
 import ./trail { Adjustments, Change, FieldName, Fields }
 
@@ -28,8 +29,15 @@ pub type DeadlineMs = Int where 1 <= it <= 60_000
 pub data Hello { name: Name }
 pub data Subscription { topic: Name, role: Role }
 
-pub data Subscribe { topic: Name, role: Role, before: Declared = [], after: Declared = [] }
-  where role == :editor or before.size + after.size == 0, "only an editor can declare an order"
+pub data Subscribe {
+  topic: Name,
+  role: Role,
+  before: Declared = [],
+  after: Declared = [],
+  priority: Priority = 0,
+}
+  where role == :editor or before.size + after.size == 0, "only an editor can declare an order",
+    role == :editor or priority == 0, "only an editor can have a priority"
 
 pub data Publish { topic: Name, fields: Fields, deadline_ms: DeadlineMs = 100 }
 pub data Pass { event: Int }
