@@ -279,15 +279,16 @@ spec fn declared_by(mod: Name, request: Subscribe) -> Editor {
 }
 
 fn Broker.unsubscribe(edit self, edit tx: Tx, mod: Name, subscription: Subscription) {
-  // Every other editor keeps its place.
+  // Every other editor stays, and keeps its place unless the leaver ran out of rank.
   claim every topic: Name {
     editors = (old self).editors_of(topic)
     is_withdrawn = subscription == Subscription { topic, role: :editor }
       and (old @mods).at(mod).subscriptions.has(subscription)
-    identical(
-      @editors_of(topic),
-      if is_withdrawn { editors.filter(editor => editor.name != mod) } else { editors },
-    )
+    if is_withdrawn {
+      order.is_withdrawal(@editors_of(topic), editors, mod)
+    } else {
+      identical(@editors_of(topic), editors)
+    }
   }
 
   if @mods.at_to_edit(mod).subscriptions.swap_remove(subscription) is none { return }

@@ -764,6 +764,21 @@ test "a priority belongs to one topic, and goes when its editor leaves" with sce
   })
 }
 
+test "a declaration outranks a priority, for just as long as its editor stays" with scenarios {
+  with_server(() => {
+    join_editor("m", priority(5))
+    join_editor("z")
+    join("a")
+    expect send("a", edit_hits(priority(10) + `,"after":["z"]`)) == [subscribed(["z", "a", "m"])]
+
+    close("a")
+    wait(1s)
+    start_hit()
+    for mod in ["m", "z"] { expect send(mod, pass) == [turn(10), ok] }
+    expect result_seen_by("game") == `{"damage":10} m passed, z passed`
+  })
+}
+
 test "a refused subscription leaves the mod's priority as it was" with scenarios {
   with_server(() => {
     (first_priority, order): (Text, List<Text>) =

@@ -139,8 +139,23 @@ fn Model.subscribe(edit self, new: Member) {
   @send(new.mod, :subscribed(Subscribed { topic, editors: @names(topic, :editor) }))
 }
 
+fn is_out_of_rank(mod: Name, editors: [Member]) -> Bool {
+  for at, later in editors {
+    for earlier in editors[..at] {
+      if earlier.asked.priority < later.asked.priority and [earlier.mod, later.mod].has(mod) {
+        return true
+      }
+    }
+  }
+
+  false
+}
+
 fn Model.unsubscribe(edit self, mod: Name, topic: Name, role: Role) {
-  @members.retain(member => not (member.mod == mod and member.is_in(topic, role)))
+  peers = @members.filter(member => member.is_in(topic, role))
+  var rest = peers.filter(member => member.mod != mod)
+  if is_out_of_rank(mod, peers) { rest = placed(rest) else panic("leaving made a circle") }
+  @members = @members.filter(member => not member.is_in(topic, role)) + rest
   for id in @open_events() {
     if role == :editor and @events[id].so_far.topic == topic { @events[id].departed.push(mod) }
   }

@@ -83,11 +83,39 @@ fn ranked(take editors: List<Frozen<Editor>>) -> List<Frozen<Editor>> {
   editors
 }
 
-// The others keep their order, so a mod that crashes doesn't reshuffle the rest.
+// The others keep their order, so a mod that crashes doesn't reshuffle the rest. But one that ran
+// out of rank may have been all that kept another ahead of a higher priority.
 pub fn Lineup.withdraw(edit self, mod: Name) {
-  claim identical(@editors, (old @editors).filter(editor => editor.name != mod))
+  claim is_withdrawal(@editors, old @editors, mod)
 
+  was_out_of_rank = runs_out_of_rank(@editors, mod)
   @editors.retain(editor => editor.name != mod)
+  if was_out_of_rank {
+    @editors = arrange(ranked(@editors)) catch _ {
+      panic("editors that had an order have no circle")
+    }
+  }
+}
+
+// Whether these are the `earlier` editors without a mod, in the same order unless it was out of
+// rank.
+pub spec fn is_withdrawal(editors: [Frozen<Editor>], earlier: [Frozen<Editor>], mod: Name) -> Bool {
+  others = earlier.filter(editor => editor.name != mod)
+  is_permutation(editors, others)
+    and (identical(editors, others) or any j in 0..earlier.size {
+      any i in 0..j {
+        earlier[i].priority < earlier[j].priority
+          and (earlier[i].name == mod or earlier[j].name == mod)
+      }
+    })
+}
+
+// Whether a mod runs behind a lower priority, or ahead of a higher one.
+fn runs_out_of_rank(editors: [Frozen<Editor>], mod: Name) -> Bool {
+  at = editors.find_where(editor => editor.name == mod) else return false
+  priority = editors[at].priority
+  editors[..at].any(other => other.priority < priority)
+    or editors[at + 1..].any(other => other.priority > priority)
 }
 
 // What a mod's author counts on, said without `must_precede`.

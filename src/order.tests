@@ -57,6 +57,35 @@ test "a declaration outranks a priority, and moves up just the editors that have
   expect order_of(others + [first, second]) == ["b", "z", "a", "m", "x"]
 }
 
+fn order_without(mod: Name, editors: [Editor]) -> List<Name> {
+  var lineup = Lineup()
+  for one in editors { lineup.declare(one) }
+  lineup.withdraw(mod)
+  lineup.names()
+}
+
+test "an editor that was moved up goes back when the one that needed it leaves" {
+  editors = [
+    editor("a", after: ["z"], priority: 10),
+    editor("m", priority: 5),
+    editor("x"),
+    editor("y"),
+    editor("z", after: ["y"]),
+  ]
+  expect order_of(editors) == ["y", "z", "a", "m", "x"]
+  expect order_without("a", editors) == ["m", "x", "y", "z"]
+  expect order_without("z", editors) == ["a", "m", "x", "y"]
+  expect order_without("m", editors) == ["y", "z", "a", "x"]
+}
+
+test "when any other editor leaves, the rest keep their order" {
+  ties = [editor("a", after: ["c"]), editor("b"), editor("c")]
+  expect order_without("a", ties) == ["c", "b"]
+
+  clash = [editor("y", after: ["z"], priority: 9), editor("z", priority: 5)]
+  expect order_without("a", ties[..] + clash) == ["z", "y", "c", "b"]
+}
+
 type Mod = a | b | c | d | e
 type Few = List<Mod> where it.size <= 2
 type Rank = Int where -1 <= it <= 1
@@ -95,6 +124,17 @@ fn honors(names: [Name], editors: [Editor]) -> Bool {
   }))
 }
 
+// Whether the first of these editors is ahead of a higher priority, though no chain of declarations
+// leads from it to a priority as high.
+fn is_needlessly_early(editors: [Frozen<Editor>]) -> Bool {
+  var chain = copy editors[..1]
+  for later in editors[1..] {
+    if chain.any(one => must_precede(one.value, later.value)) { chain.push(later) }
+  }
+
+  editors.any(later => chain.all(one => one.priority < later.priority))
+}
+
 test "a lineup honors every declaration, and refuses just the circular ones" (steps: List<Step>) {
   var lineup = Lineup(), model = List<Editor>()
   for step in steps {
@@ -125,5 +165,7 @@ test "a lineup honors every declaration, and refuses just the circular ones" (st
     for (earlier, later) in declared_pairs(model) {
       if names.find(earlier) is some(i) and names.find(later) is some(j) { expect i < j }
     }
+
+    for at in 0..names.size { expect not is_needlessly_early(lineup.editors[at..]) }
   }
 }
