@@ -21,7 +21,7 @@
 ## Other rules
 - Declarations belong to one topic, and may name mods that are absent. If one editor precedes an absent mod and another follows it, they run in that order, and a circle through it is refused.
 - Editors are placed from the highest priority to the lowest, and then in order of name, each after first placing those that must precede it, whatever their priority.
-- When an editor leaves, the rest keep their order until an editor next subscribes. But if it ran behind a lower priority or ahead of a higher one, they're placed afresh, so that nobody stays moved up for a declaration that's gone.
+- When an editor leaves, the rest keep their order until an editor next subscribes. But if it ran behind a lower priority or ahead of a higher one, they're placed afresh at the topic's next `publish` or `subscribe`, so that nobody stays moved up for a declaration that's gone.
 - A `priority` with an exponent, such as `1e2`, is a bad request, as a `deadline_ms` is. So is `null`.
 - An event keeps the order that stood when it was published. An editor that leaves loses its turn at once, even if it comes back. If it leaves just as its deadline passes, its verdict may be `left` or `late`.
 - An outcome goes to whoever is observing when the event settles, and to whoever then has its publisher's name. An event outlives its publisher.
@@ -41,4 +41,4 @@
 - A mod is out of its topics as soon as the broker stops reading from it. It keeps its name for up to 5 s more, while its last messages are written. If it doesn't read them by then, its last line may be cut short, with no goodbye.
 - A shutdown drops unsettled events, and event numbers start again from 1.
 - Known limit: if more than 4096 pairs fight in rotation, each is forgotten before its third event, and none is reported.
-- Known limit: the largest topic pauses the others. With 256 editors that each name 128 mods, a `subscribe` stops the broker for about 40 ms, and for 11 s if they all send one at once. A departure that has the rest placed afresh costs as much as a `subscribe`. Deadlines run meanwhile.
+- Known limit: the largest topic pauses the others. With 256 editors that each name 128 mods, a `subscribe` stops the broker for about 40 ms, and for 11 s if they all send one at once. A `publish` that places the editors afresh costs as much as a `subscribe`. Deadlines run meanwhile.

@@ -75,7 +75,7 @@ pub type Broker {
   }
 
   // Only a mod's own request or departure changes a topic's order.
-  claim every method except [handle, subscribe, unsubscribe, unsubscribe_all, leave] {
+  claim every method except [handle, subscribe, refresh, unsubscribe, unsubscribe_all, leave] {
     every topic: Name { identical(@topics.get(topic), (old @topics).get(topic)) }
   }
 
@@ -183,12 +183,18 @@ pub fn Broker.handle(edit self, edit tx: Tx, mod: Name, request: Request) fails 
 
   match request {
     :hello(_) => fail Refusal { reason: :already_named }
-    :subscribe(subscribe) => @subscribe(edit tx, mod, subscribe)
+    :subscribe(subscribe) => {
+      if subscribe.role == :observer { @refresh(subscribe.topic) }
+      @subscribe(edit tx, mod, subscribe)
+    }
     :unsubscribe(subscription) => {
       @tell(edit tx, mod, :ok)
       @unsubscribe(edit tx, mod, subscription)
     }
-    :publish(publish) => @publish(edit tx, mod, publish)
+    :publish(publish) => {
+      @refresh(publish.topic)
+      @publish(edit tx, mod, publish)
+    }
     :pass(pass) => @answer(edit tx, mod, pass.event, :pass)
     :amend(amend) =>
       @answer(edit tx, mod, amend.event, :amend(amend.set, amend.adjust, amend.remove))
@@ -220,6 +226,19 @@ pub fn Broker.cut_off_slow_mods(edit self, edit tx: Tx) { @outboxes.cut_off_slow
 
 pub fn Broker.cut_off_furthest_behind(edit self, edit tx: Tx) -> Bool {
   @outboxes.cut_off_furthest_behind(edit tx)
+}
+
+fn Broker.is_stale(self, topic: Name) -> Bool { @topics.get(topic)?.lineup.is_stale == true }
+
+// Places a topic's editors afresh, if a departure has called for that.
+fn Broker.refresh(edit self, topic: Name) {
+  claim not @is_stale(topic) and is_permutation(@editors_of(topic), (old self).editors_of(topic))
+  claim every other: Name {
+    is_refreshed = other == topic and (old self).is_stale(topic)
+    is_refreshed or identical(@topics.get(other), (old @topics).get(other))
+  }
+
+  if @is_stale(topic) { @topics.at_to_edit(topic).lineup.refresh() }
 }
 
 fn Broker.subscribe(edit self, edit tx: Tx, mod: Name, request: Subscribe) {
@@ -279,16 +298,15 @@ spec fn declared_by(mod: Name, request: Subscribe) -> Editor {
 }
 
 fn Broker.unsubscribe(edit self, edit tx: Tx, mod: Name, subscription: Subscription) {
-  // Every other editor stays, and keeps its place unless the leaver ran out of rank.
+  // Every other editor keeps its place.
   claim every topic: Name {
     editors = (old self).editors_of(topic)
     is_withdrawn = subscription == Subscription { topic, role: :editor }
       and (old @mods).at(mod).subscriptions.has(subscription)
-    if is_withdrawn {
-      order.is_withdrawal(@editors_of(topic), editors, mod)
-    } else {
-      identical(@editors_of(topic), editors)
-    }
+    identical(
+      @editors_of(topic),
+      if is_withdrawn { editors.filter(editor => editor.name != mod) } else { editors },
+    )
   }
 
   if @mods.at_to_edit(mod).subscriptions.swap_remove(subscription) is none { return }
@@ -315,6 +333,8 @@ fn Broker.is_editor_of(self, mod: Name, event: Event) -> Bool {
 }
 
 fn Broker.publish(edit self, edit tx: Tx, mod: Name, request: Publish) {
+  proved require not @is_stale(request.topic)
+
   // An event starts as it was published, with all of its topic's editors ahead of it, in order.
   claim if succeeds { Broker.pass_on(id: @last_event) called }
   claim before Broker.pass_on(broker, _, id) {

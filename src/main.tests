@@ -773,6 +773,7 @@ test "a declaration outranks a priority, for just as long as its editor stays" w
 
     close("a")
     wait(1s)
+    if each(false, true) { expect send("m", observe_hits) == [subscribed(["m", "z"])] }
     start_hit()
     for mod in ["m", "z"] { expect send(mod, pass) == [turn(10), ok] }
     expect result_seen_by("game") == `{"damage":10} m passed, z passed`

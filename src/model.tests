@@ -27,6 +27,7 @@ pub type Model {
   pub readonly inboxes: Map<Name, List<Message>> = Map(),  // one for each connected mod
   pub readonly last_event: Int = 0,
   members: List<Member> = [],  // with each topic's editors in the order that they run
+  stale: Set<Name> = Set(),    // the topics whose editors are to be placed afresh
   events: Map<Int, OpenEvent> = Map(),
   clashes: List<Conflict> = [],
 }
@@ -136,7 +137,16 @@ fn Model.subscribe(edit self, new: Member) {
   peers = @members.filter(member => member.is_in(topic, role) and member.mod != new.mod)
   order = placed(peers + [new]) else return @refuse(new.mod, :circular)
   @members = @members.filter(member => not member.is_in(topic, role)) + order
+  @refresh(topic)
   @send(new.mod, :subscribed(Subscribed { topic, editors: @names(topic, :editor) }))
+}
+
+fn Model.refresh(edit self, topic: Name) {
+  if not @stale.has(topic) { return }
+  @stale.swap_remove(topic)
+  order = placed(@members.filter(member => member.is_in(topic, :editor)))
+    else panic("leaving made a circle")
+  @members = @members.filter(member => not member.is_in(topic, :editor)) + order
 }
 
 fn is_out_of_rank(mod: Name, editors: [Member]) -> Bool {
@@ -152,16 +162,15 @@ fn is_out_of_rank(mod: Name, editors: [Member]) -> Bool {
 }
 
 fn Model.unsubscribe(edit self, mod: Name, topic: Name, role: Role) {
-  peers = @members.filter(member => member.is_in(topic, role))
-  var rest = peers.filter(member => member.mod != mod)
-  if is_out_of_rank(mod, peers) { rest = placed(rest) else panic("leaving made a circle") }
-  @members = @members.filter(member => not member.is_in(topic, role)) + rest
+  if is_out_of_rank(mod, @members.filter(member => member.is_in(topic, role))) { @stale.add(topic) }
+  @members.retain(member => not (member.mod == mod and member.is_in(topic, role)))
   for id in @open_events() {
     if role == :editor and @events[id].so_far.topic == topic { @events[id].departed.push(mod) }
   }
 }
 
 fn Model.publish(edit self, publisher: Name, asked: Publish) {
+  @refresh(asked.topic)
   @last_event += 1
   so_far = Outcome {
     event: @last_event,

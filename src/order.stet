@@ -43,7 +43,10 @@ spec fn none_must_precede(later: [Frozen<Editor>], earlier: [Frozen<Editor>]) ->
 }
 
 // A topic's editors, in the order that they run.
-pub type Lineup { pub readonly editors: List<Frozen<Editor>> = [] }
+pub type Lineup {
+  pub readonly editors: List<Frozen<Editor>> = [],
+  pub readonly is_stale: Bool = false,  // whether it needs a `refresh` before it's used
+}
   claim is_honored(@editors)
   claim @editors.all_distinct(editor => editor.name)
 
@@ -63,6 +66,7 @@ pub fn Lineup.declare(edit self, editor: Editor) fails Circle {
   }
 
   @editors = arrange(@editors_with(editor))
+  @is_stale = false
 }
 
 // Returns the editors in order of rank, with `editor` in place of any that has its name.
@@ -84,30 +88,21 @@ fn ranked(take editors: List<Frozen<Editor>>) -> List<Frozen<Editor>> {
 }
 
 // The others keep their order, so a mod that crashes doesn't reshuffle the rest. But one that ran
-// out of rank may have been all that kept another ahead of a higher priority.
+// out of rank may have been all that kept another ahead of a higher priority. That's left to
+// `refresh`, since a mod can leave a thousand topics at once.
 pub fn Lineup.withdraw(edit self, mod: Name) {
-  claim is_withdrawal(@editors, old @editors, mod)
+  claim identical(@editors, (old @editors).filter(editor => editor.name != mod))
 
-  was_out_of_rank = runs_out_of_rank(@editors, mod)
+  if runs_out_of_rank(@editors, mod) { @is_stale = true }
   @editors.retain(editor => editor.name != mod)
-  if was_out_of_rank {
-    @editors = arrange(ranked(@editors)) catch _ {
-      panic("editors that had an order have no circle")
-    }
-  }
 }
 
-// Whether these are the `earlier` editors without a mod, in the same order unless it was out of
-// rank.
-pub spec fn is_withdrawal(editors: [Frozen<Editor>], earlier: [Frozen<Editor>], mod: Name) -> Bool {
-  others = earlier.filter(editor => editor.name != mod)
-  is_permutation(editors, others)
-    and (identical(editors, others) or any j in 0..earlier.size {
-      any i in 0..j {
-        earlier[i].priority < earlier[j].priority
-          and (earlier[i].name == mod or earlier[j].name == mod)
-      }
-    })
+// Places the editors afresh.
+pub fn Lineup.refresh(edit self) {
+  claim is_permutation(@editors, old @editors) and not @is_stale
+
+  @editors = arrange(ranked(@editors)) catch _ { panic("editors in an order have no circle") }
+  @is_stale = false
 }
 
 // Whether a mod runs behind a lower priority, or ahead of a higher one.

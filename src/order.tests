@@ -61,6 +61,7 @@ fn order_without(mod: Name, editors: [Editor]) -> List<Name> {
   var lineup = Lineup()
   for one in editors { lineup.declare(one) }
   lineup.withdraw(mod)
+  if lineup.is_stale { lineup.refresh() }
   lineup.names()
 }
 
@@ -156,6 +157,7 @@ test "a lineup honors every declaration, and refuses just the circular ones" (st
       }
       :withdraw(mod) => {
         lineup.withdraw(mod.name)
+        if lineup.is_stale { lineup.refresh() }
         model.retain(one => one.name != mod.name)
       }
     }

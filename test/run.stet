@@ -39,8 +39,14 @@ fn Mod.next(edit self, kind: Str) -> json.Doc {
   }
 }
 
-fn Mod.subscribe(edit self, topic: Str, role: Str, after: List<Text> = []) {
-  @send(message("subscribe").put("topic", topic).put("role", role).put("after", after))
+fn Mod.subscribe(edit self, topic: Str, role: Str, after: List<Text> = [], priority: Int = 0) {
+  @send(
+    message("subscribe")
+      .put("topic", topic)
+      .put("role", role)
+      .put("after", after)
+      .put("priority", priority)
+  )
   _ = @next("subscribed")
 }
 
@@ -90,6 +96,34 @@ fn run_longest_line_of_editors(port: net.Port) {
   for _ in 0..1024 { game.publish("hit", text) }
   editors.clear()
   for _ in 0..1024 { game.check_next_outcome(text) }
+}
+
+// Half of 256 editors have high priorities and follow the other half, which turns that half's order
+// around. Once they've crashed, it goes by priority again.
+fn run_most_overruled_priorities(port: net.Port) {
+  var lasting = List<Mod>(), crashing = List<Mod>(), game = Mod(port, "game")
+  for i in 0..128 {
+    lasting.push(Mod(port, "mod-{i.zero_pad(3)}"))
+    lasting[i].subscribe("hit", "editor", priority: i - 1000)
+    crashing.push(Mod(port, "crash-{i}"))
+    after: List<Text> = List.filled_by(min(i + 1, 64), gap => "mod-{(i - gap).zero_pad(3)}")
+    crashing[i].subscribe("hit", "editor", after, priority: 1000 - i)
+  }
+
+  game.publish("hit", "")
+  lasting[0].send(message("cancel").put("event", lasting[0].next("turn").at("event").int()))
+  game.check_next_outcome("")
+
+  crashing.clear()
+  for i in 0..128 { wait_until_dropped(port, "crash-{i}") }
+  game.publish("hit", "")
+  var wanted = ""
+  for i in reverse 0..128 {
+    lasting[i].append_to_next_event(" {i}")
+    wanted.add(" {i}")
+  }
+
+  game.check_next_outcome(wanted)
 }
 
 // An object that has the same JSON value in each of 16 fields.
@@ -326,6 +360,7 @@ fn watch_for_panics(log: net.ConnId) {
 
 fn main() {
   run_broker("1G", run_longest_line_of_editors)
+  run_broker("1G", run_most_overruled_priorities)
   run_broker("1G", run_tallest_stack)
   run_broker("1G", run_largest_burst)
   run_broker("128M", run_out_of_memory)
