@@ -30,6 +30,28 @@ pub spec fn is_honored(editors: [Frozen<Editor>]) -> Bool {
   }
 }
 
+// No editor is ahead of one with a higher priority.
+spec fn is_by_priority(editors: [Frozen<Editor>]) -> Bool {
+  every j in 0..editors.size {
+    every i in 0..j { editors[i].priority >= editors[j].priority }
+  }
+}
+
+// None of these editors must precede one of the others that has a higher priority.
+spec fn none_overrules(editors: [Frozen<Editor>], others: [Frozen<Editor>]) -> Bool {
+  every one in editors {
+    every other in others {
+      if must_precede(one.value, other.value) { one.priority >= other.priority }
+    }
+  }
+}
+
+spec fn none_outranks(editors: [Frozen<Editor>], others: [Frozen<Editor>]) -> Bool {
+  every one in editors {
+    every other in others { one.priority <= other.priority }
+  }
+}
+
 spec fn is_circle(editors: [Frozen<Editor>]) -> Bool {
   editors.size > 0
     and must_precede(editors[editors.size - 1].value, editors[0].value)
@@ -48,6 +70,7 @@ pub type Lineup {
   pub readonly is_stale: Bool = false,  // whether it needs a `refresh` before it's used
 }
   claim is_honored(@editors)
+  claim if none_overrules(@editors, @editors) and not @is_stale { is_by_priority(@editors) }
   claim @editors.all_distinct(editor => editor.name)
 
 pub fn Lineup.new() -> Lineup { Lineup {} }
@@ -57,7 +80,7 @@ pub fn Lineup.names(self) -> List<Name> { @editors.map(editor => editor.name) }
 // Adds an editor, or replaces its declaration. The order doesn't depend on who declared first.
 pub fn Lineup.declare(edit self, editor: Editor) fails Circle {
   claim if succeeds { is_permutation(@editors, (old self).editors_with(editor)) }
-  claim if fails { identical(self, old self) }
+  claim if succeeds { not @is_stale } else { identical(self, old self) }
 
   // A refusal names a real circle, among the editors that the topic would have had.
   claim if fails Circle(circle) {
@@ -75,6 +98,7 @@ fn Lineup.editors_with(self, editor: Editor) -> List<Frozen<Editor>> {
     result,
     @editors.filter(other => other.name != editor.name) + [Frozen.of(editor)],
   )
+  claim is_by_priority(result)
 
   var editors = @editors.filter(other => other.name != editor.name)
   editors.push(Frozen.of(editor))
@@ -83,6 +107,8 @@ fn Lineup.editors_with(self, editor: Editor) -> List<Frozen<Editor>> {
 
 // Sorts editors from the highest priority to the lowest, and those of one priority by name.
 fn ranked(take editors: List<Frozen<Editor>>) -> List<Frozen<Editor>> {
+  claim is_permutation(result, old editors) and is_by_priority(result)
+
   editors.sort_by(editor => (-editor.priority, editor.name[..]))
   editors
 }
@@ -92,6 +118,7 @@ fn ranked(take editors: List<Frozen<Editor>>) -> List<Frozen<Editor>> {
 // `refresh`, since a mod can leave a thousand topics at once.
 pub fn Lineup.withdraw(edit self, mod: Name) {
   claim identical(@editors, (old @editors).filter(editor => editor.name != mod))
+  claim if is_by_priority(old @editors) { @is_stale == old @is_stale }
 
   if runs_out_of_rank(@editors, mod) { @is_stale = true }
   @editors.retain(editor => editor.name != mod)
@@ -128,6 +155,9 @@ pub proof fn each_mod_runs_where_it_asked(lineup: Lineup, mine: Size, theirs: Si
 // Takes the editors in turn, and places each one after first placing those that must precede it.
 fn arrange(editors: [Frozen<Editor>]) -> List<Frozen<Editor>> fails Circle {
   claim if succeeds { is_honored(result) and is_permutation(result, editors) }
+  spec keeps_priorities = is_by_priority(editors) and none_overrules(editors, editors)
+  claim if succeeds and keeps_priorities { is_by_priority(result) }
+
   claim if fails Circle(circle) {
     is_circle(circle.editors) and every one in circle.editors { editors.count_of(one) > 0 }
   }
@@ -139,6 +169,17 @@ fn arrange(editors: [Frozen<Editor>]) -> List<Frozen<Editor>> fails Circle {
     invariant is_honored(placed)
     invariant none_must_precede(path, placed) and none_must_precede(unvisited, placed)
     invariant every i in 1..path.size { must_precede(path[i].value, path[i - 1].value) }
+
+    // Unless a priority is overruled, `path` only has editors of the highest that's left.
+    invariant if keeps_priorities { is_by_priority(placed) and is_by_priority(unvisited) }
+    invariant if keeps_priorities {
+      none_outranks(path, placed) and none_outranks(unvisited, placed)
+    }
+
+    invariant if keeps_priorities { none_outranks(path, path) and none_outranks(unvisited, path) }
+    invariant if keeps_priorities {
+      none_overrules(unvisited, path) and none_overrules(unvisited, unvisited)
+    }
 
     if path.is_empty() {
       if unvisited.is_empty() { return placed }
