@@ -40,7 +40,7 @@ Each request gets one reply, in order. A member marked `?` may be left out.
 | Request | Members | Reply | What it does |
 |-|-|-|-|
 | `hello` | `name` | `ok` | Names the mod. It has to come first. |
-| `subscribe` | `topic`, `role`, `before?`, `after?` | `subscribed` | Joins a topic as an `editor` or an `observer`. A mod can be both. An editor lists the mods that it must run before and after, and replaces those lists by subscribing again. |
+| `subscribe` | `topic`, `role`, `before?`, `after?`, `priority?` | `subscribed` | Joins a topic as an `editor` or an `observer`. A mod can be both. An editor lists the mods that it must run before and after, and may give a [priority](#giving-a-priority). Subscribing again replaces all three. |
 | `unsubscribe` | `topic`, `role` | `ok` | Leaves it, as disconnecting does. |
 | `publish` | `topic`, `fields`, `deadline_ms?` | `published` | Starts an event. Each editor gets `deadline_ms` to answer: 1 to 60000, and 100 by default. |
 | `pass` | `event` | `ok` | Answers a turn with no change. |
@@ -77,6 +77,18 @@ A **`goodbye`** ends the connection. Its `reason` is `bad_request` (with a `deta
 
 NOTES.md ends with two known limits: the largest topic pauses the others, and too many fights hide each other.
 
+## Giving a priority
+
+A mod that has to run first or last, whichever other mods there are, gives a `priority`.
+
+    ward > {"type":"subscribe","topic":"hit","role":"editor","priority":-100}
+
+It's a whole number from -1000 to 1000, written without a point, and 0 if it's left out. Any other value is a `bad_request`, and so is any but 0 from an observer. It belongs to one mod on one topic, and goes when the editor leaves. An event that's already published keeps its order.
+
+Editors run from the highest priority to the lowest. Those of one priority go by their `before` and `after`, and then by name.
+
+**A `before` or an `after` outranks a priority.** An editor that must precede one with a higher priority is moved up ahead of it, for as long as that declaration stands. If `a` has priority 10 and `"after":["z"]`, `m` has 5 and `z` has 0, they run as `z`, `a`, `m`.
+
 ## Adjusting a number
 
 A mod that scales or shifts a number should say so, and it then isn't reported as fighting with the mods before it.
@@ -104,6 +116,7 @@ A refusal names the first adjusted field that fails, and the editor may answer a
 Proved, for every input:
 
 - **Order.** A topic's order honors every `before` and `after` that its editors sent, even around a mod that's absent, and a new declaration neither loses nor repeats an editor. So no circle is ever accepted. A declaration is refused as circular only if there really is a circle among those editors, and the order then stays as it was.
+- **Priorities.** A `subscribe` gives an editor the priority that it sent, on that topic alone, and one that's refused as circular changes none. An event's editors run from the highest priority to the lowest, unless one of them must precede another that has a higher priority.
 - **Turns.** An event starts as it was published, with its topic's order, and moves along it one editor at a time. A `turn` is queued only for the editor whose turn it is, and shows the fields as the editors before it left them.
 - **Late answers.** The broker takes an answer as coming from the name that its connection holds, and judges it by the clock. One that's late, out of turn or after a cancel is refused, and changes no event's fields or trail. Any other is refused only for its size, for an adjustment that can't be made, or because memory is short. No outcome shows a change by an editor whose verdict isn't `amended`.
 - **What an answer does.** An amendment sets, adjusts and removes just the fields that it names, and is `passed` just if they were already so. If one of its adjustments can't be made, it changes nothing. A pass changes no field. A cancel ends the event, with its editor and reason. Nothing but an answer changes or cancels an event, and no turn is repeated or given more time.
@@ -118,6 +131,7 @@ Only tested:
 
 - That JSON is read and written faithfully, that each request is carried out and gets one reply with the right reason, and that an outbox's lines reach its mod whole and in order.
 - That a number's digits are read as its exact value, that just those out of range are refused, and that a result is written exactly. Also which `field` a refusal names, and the order of an amendment's changes.
+- The order among editors of one priority, and so that a topic with no priorities goes by name and declaration alone. Also which editors move up when a declaration outranks a priority.
 - Who is on a topic's list of observers, and whether an editor has left since an event was published.
 - That the timer runs, so that a late, departed or stuck mod holds nobody up past its deadline.
 - Which pair is forgotten first, which fields are remembered, who is told of a conflict, and the `report`.
