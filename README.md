@@ -116,26 +116,28 @@ A refusal names the first adjusted field that fails, and the editor may answer a
 Proved, for every input:
 
 - **Order.** A topic's order honors every `before` and `after` that its editors sent, even around a mod that's absent, and a new declaration neither loses nor repeats an editor. So no circle is ever accepted. A declaration is refused as circular only if there really is a circle among those editors, and the order then stays as it was.
-- **Priorities.** A `subscribe` gives an editor the priority that it sent, on that topic alone, and one that's refused as circular changes none. An event's editors run from the highest priority to the lowest, unless one of them must precede another that has a higher priority.
+- **Priorities.** A `subscribe` gives an editor the priority that it sent, on that topic alone, and one that's refused as circular changes none. An event's editors run from the highest priority to the lowest, so long as no `before` or `after` among them goes against a priority. If even one does, only the declarations are proved to hold, for that whole topic.
 - **Turns.** An event starts as it was published, with its topic's order, and moves along it one editor at a time. A `turn` is queued only for the editor whose turn it is, and shows the fields as the editors before it left them.
 - **Late answers.** The broker takes an answer as coming from the name that its connection holds, and judges it by the clock. One that's late, out of turn or after a cancel is refused, and changes no event's fields or trail. Any other is refused only for its size, for an adjustment that can't be made, or because memory is short. No outcome shows a change by an editor whose verdict isn't `amended`.
 - **What an answer does.** An amendment sets, adjusts and removes just the fields that it names, and is `passed` just if they were already so. If one of its adjustments can't be made, it changes nothing. A pass changes no field. A cancel ends the event, with its editor and reason. Nothing but an answer changes or cancels an event, and no turn is repeated or given more time.
 - **Trails.** An outcome has all of its event's changes and verdicts, and replaying its trail on its original gives exactly its fields. Each change has the editor that made it, and the value that it replaced.
 - **Adjustments.** A change's `by` is the adjustment that its editor sent for that field, and other changes have none. Its `to` is what that gives on its `from`: the exact product and sum, rounded and then capped as above. It discards just if its `times` is zero or a cap replaced its result, and any other change always does. Once its numbers have been read, an adjustment is refused just if `min` is above `max`, or its result is out of range. Reading and writing those numbers is only tested.
-- **Outcomes.** An event is never dropped without an outcome while the broker runs, and never has two. The same line is handed once to the outbox of the publisher and of each observer on the topic's list, and to no other.
-- **Conflicts.** Each event's trail is counted once, unless it was canceled. That adds one to each remembered pair in which one mod overwrote the other, and to no other pair. A mod whose changes don't discard is never counted as overwriting. If other mods discard a mod's last change to a field, it's counted as overwritten. An event gives a new conflict just when a pair's count reaches three. A pair is forgotten only when 4096 others have clashed and are remembered.
+- **Outcomes.** An event is never dropped without an outcome while the broker runs, and never has two. The same line is handed once to the outbox of each observer on the topic's list, and of whoever then has the publisher's name. It goes to no other.
+- **Conflicts.** An event is counted once when it settles, unless it was canceled. That adds one to each pair in which one mod overwrote the other, and to no other pair. A mod whose changes don't discard is never counted as overwriting. A mod is counted as overwritten if others discard its last change to a field. Counting finds a new conflict just when a pair reaches three, and forgets a pair only if 4096 others are remembered. Keeping the counts between events, and sending the `conflict`, are only tested.
 
-The proofs begin at a request that has been parsed, and end at a line that's handed to an outbox. They're about calls that return, so they don't rule out a panic, or say that anything happens soon. They trust Stet's libraries to drop the changes of a request that's refused, and to tell whether two JSON values are equal.
+The proofs begin once a request has been read and parsed, and end when a message is handed to a mod's outbox, where it waits to be sent. So they don't say that every request is read, or that every message arrives. Nor do they rule out a panic, or say that anything happens soon. They trust Stet's libraries to drop the changes of a request that's refused, and to tell whether two JSON values are equal.
 
 Only tested:
 
-- That JSON is read and written faithfully, that each request is carried out and gets one reply with the right reason, and that an outbox's lines reach its mod whole and in order.
+- That JSON is read and written faithfully, that each request is carried out and gets one reply with the right reason, and that an outbox's messages reach its mod whole and in order.
 - That a number's digits are read as its exact value, that just those out of range are refused, and that a result is written exactly. Also which `field` a refusal names, and the order of an amendment's changes.
-- The order among editors of one priority, and so that a topic with no priorities goes by name and declaration alone. Also which editors move up when a declaration outranks a priority.
+- The order among editors of one priority, and so that a topic with no priorities goes by name and declaration alone. Also which editors move up when a declaration outranks a priority, and that the rest still go by priority.
 - Who is on a topic's list of observers, and whether an editor has left since an event was published.
 - That the timer runs, so that a late, departed or stuck mod holds nobody up past its deadline.
-- Which pair is forgotten first, which fields are remembered, who is told of a conflict, and the `report`.
+- Which pair is forgotten first, which fields are remembered, and the `report`.
 - That unread messages and ended turns can't use up the memory that other mods need.
 - The limits, the goodbyes, and that a request doesn't copy the state of other mods, topics and events.
+
+REVIEWS.md has two bugs that these tests miss. Many mods that stop reading can use up memory, which stalls deadlines and disconnects other mods. And a mod that closes its connection without waiting for its replies can lose its last requests.
 
 The tests compare every message that the broker sends with those of a plain model, src/model.tests. They also run the server on a simulated network and clock, and run the built program at its largest sizes.
