@@ -1,0 +1,119 @@
+// What the scripts use to start the built broker, and to play its mods on real sockets.
+import exec
+import json
+import net
+import settings
+import tasks
+import server/listener
+
+// A client that does one thing at a time, so it doesn't read while it's blocked on a write.
+pub unique type Mod { pub socket: net.Conn, pub connection: listener.Connection }
+
+pub fn Mod.new(port: net.Port, name: Str) -> Mod {
+  var mod = say_hello(port, name)
+  _ = mod.next("ok")
+  mod
+}
+
+pub fn say_hello(port: net.Port, name: Str) -> Mod {
+  socket = net.connect("127.0.0.1", port)
+  connection = listener.wrap_outgoing(socket.id(), 60s)
+  var mod = Mod { socket, connection }
+  mod.send(message("hello").put("name", name))
+  mod
+}
+
+pub fn message(kind: Str) -> json.Writer { json.object().put("type", kind) }
+
+pub fn Mod.send(edit self, take request: json.Writer) {
+  @connection.send(request.finish() + "\n")
+  @connection.flush()
+}
+
+// Skips to the next message of this kind.
+pub fn Mod.next(edit self, kind: Str) -> json.Doc {
+  loop {
+    received = json.parse(@connection.read_line(8 << 20))
+    if received.at("type").text() == kind { return received }
+    if received.at("reason").opt_text() is some(reason) { panic("the broker said {reason}") }
+  }
+}
+
+pub fn Mod.subscribe(edit self, topic: Str, role: Str, after: List<Text> = [], priority: Int = 0) {
+  @send(
+    message("subscribe")
+      .put("topic", topic)
+      .put("role", role)
+      .put("after", after)
+      .put("priority", priority)
+  )
+  _ = @next("subscribed")
+}
+
+pub fn Mod.publish(edit self, topic: Str, text: Str, deadline_ms: Int = 60_000) {
+  @send(
+    message("publish")
+      .put("topic", topic)
+      .put("deadline_ms", deadline_ms)
+      .raw("fields", fields(text))
+  )
+}
+
+pub fn fields(text: Str) -> Text { json.object().put("text", text).finish() }
+
+pub fn Mod.append_to_next_event(edit self, suffix: Str) {
+  turn = @next("turn")
+  text = turn.at("fields").at("text").text() + suffix
+  @send(message("amend").put("event", turn.at("event").int()).raw("set", fields(text)))
+}
+
+pub fn Mod.check_next_outcome(edit self, text: Str) {
+  if @next("outcome").at("fields").at("text").text() != text { panic("an outcome is wrong") }
+}
+
+pub fn wait_until_dropped(port: net.Port, name: Str) {
+  for _ in 0..100 {
+    var probe = say_hello(port, name)
+    if probe.connection.read_line(256).utf8_lossy() == `{"type":"ok"}` { return }
+    _ = tasks.sleep(250ms)
+  }
+
+  panic("a mod that reads nothing was never dropped")
+}
+
+// It allows 10 s more, for a busy machine.
+pub fn check_in_time<E>(due: Duration, work: fn() fails E) {
+  result = tasks.within(due + 10s, () => work() catch e {
+    if not tasks.is_canceled() { fail e }
+  })
+
+  if result is :cut_short(_) { panic("an event was held up past its deadlines") }
+}
+
+pub fn run_broker<E>(memory: Setting, scenario: fn(net.Port) fails E) {
+  program = Env.get("PROGRAM") else panic("PROGRAM isn't set")
+  port = settings.port("PORT") else panic("PORT isn't set")
+  command = exec.any_program(program, ["--listen", "127.0.0.1:{port}"])
+  limit = exec.EnvVar { name: "STET_MEMORY", value: memory }
+  :started(server) = exec.start(command, exec.Start {
+    output: :pipe,
+    error: :pipe,
+    settings: [limit],
+  }) else panic("the server didn't start")
+
+  if Exec.stream(server, :output)?.next() is none { panic("the server didn't start") }
+
+  log = Exec.stream(server, :error) else panic("the server has no log")
+  tasks.cancel_when(() => scenario(port), () => watch_for_panics(log))
+  if exec.stop(server, :term, 10s) is not :exited(0) { panic("the server didn't stop cleanly") }
+}
+
+// A panic costs some mod its connection, or some event its deadline, so no input may cause one.
+fn watch_for_panics(log: net.ConnId) {
+  var lines = listener.wrap_outgoing(log, forever)
+  loop {
+    line = (lines.read_line(1 << 20) catch _ { return }).utf8_lossy()
+    Log.line("the broker logged {line}")
+    if line.contains("task stopped") { panic("the broker panicked") }
+  }
+}

@@ -1,0 +1,128 @@
+// Runs the built broker with too little memory for what its mods ask of it.
+import net
+import tasks
+import ./harness { Mod, check_in_time, message, run_broker, say_hello, wait_until_dropped }
+
+// Memory fills with events that wait for an editor, which then crashes.
+fn run_out_of_memory(port: net.Port) {
+  text = "x".repeat(65_400)
+  var editors: List<Mod> = [Mod(port, "first"), Mod(port, "second")], game = Mod(port, "game")
+  for edit editor in editors { editor.subscribe("hit", "editor") }
+
+  var accepted = 0
+  loop {
+    game.publish("hit", text)
+    reply = game.connection.read_line(256)
+    if reply.contains("out_of_memory") { break }
+    if not reply.contains("published") { panic("memory never ran out") }
+    accepted += 1
+  }
+
+  // The next editor is sent them all at once, and each answer has to count while the rest are
+  // unread.
+  _ = editors.remove(0)
+  for _ in 0..accepted {
+    editors[0].send(message("pass").put("event", editors[0].next("turn").at("event").int()))
+    game.check_next_outcome(text)
+  }
+
+  _ = Mod(port, "first")
+  game.publish("price", text)
+  game.check_next_outcome(text)
+}
+
+// Each editor that hangs is sent a copy of every event, and together those wouldn't fit in memory.
+fn run_hung_editors(port: net.Port) {
+  text = "x".repeat(65_400)
+  var editors = List<Mod>(), game = Mod(port, "game")
+  for i in 0..8 {
+    editors.push(Mod(port, "hung-{i}"))
+    editors[i].subscribe("hit", "editor")
+  }
+
+  for _ in 0..300 { game.publish("hit", text, deadline_ms: 500) }
+  check_in_time(8 * 500ms, () => {
+    for _ in 0..300 { game.check_next_outcome(text) }
+  })
+}
+
+// Whatever `pile_up` leaves unread, the mods of other topics carry on, and a new one can join.
+fn run_beside_bystanders<E>(port: net.Port, pile_up: fn(net.Port) fails E) {
+  var shop = Mod(port, "shop"), haggler = Mod(port, "haggler")
+  haggler.subscribe("price", "editor")
+  shop.publish("price", "answered")
+  answered = haggler.next("turn").at("event").int()
+  shop.publish("price", "ignored", deadline_ms: 2000)
+  _ = haggler.next("turn")
+
+  // This one is behind too, but by less.
+  var hud = Mod(port, "hud")
+  news = "x".repeat(65_400)
+  for _ in 0..20 { hud.publish("news", news) }
+
+  pile_up(port)
+  for _ in 0..20 { hud.check_next_outcome(news) }
+  check_in_time(2s, () => shop.check_next_outcome("ignored"))
+  haggler.send(message("pass").put("event", answered))
+  shop.check_next_outcome("answered")
+  _ = Mod(port, "newcomer")
+}
+
+// Requests that are served however short memory is, and whose replies wouldn't all fit.
+fn pile_up_replies(port: net.Port) {
+  flood = Mod(port, "flood")
+  requests = (message("pass").put("event", 0).finish() + "\n").repeat(1000)
+  socket = flood.socket.id()
+
+  // Its writes may succeed, fail or block once it's dropped, so they don't tell us when that is.
+  tasks.cancel_when(
+    () => wait_until_dropped(port, "flood"),
+    () => {
+      for _ in 0..3000 {
+        if Net.write(socket, requests) is not :sent { break }
+      }
+
+      _ = tasks.sleep(forever)
+    },
+  )
+}
+
+// Outcomes until no more events are taken, and then replies on top.
+fn pile_up_outcomes(port: net.Port) {
+  var stuck = Mod(port, "stuck"), game = Mod(port, "game")
+  stuck.subscribe("hit", "observer")
+  text = "x".repeat(65_400)
+  for _ in 0..1000 {
+    game.publish("hit", text)
+    if game.connection.read_line(256).contains("out_of_memory") { break }
+    game.check_next_outcome(text)
+  }
+
+  pile_up_replies(port)
+}
+
+// Mods connect until one is turned away, which mustn't cost any other its place.
+fn run_out_of_connections(port: net.Port) {
+  var mods = List<Mod>()
+  loop {
+    var mod = say_hello(port, "mod-{mods.size}")
+    reply = mod.connection.read_line(256).utf8_lossy()
+    if reply == `{"type":"goodbye","reason":"full"}` { break }
+    if reply != `{"type":"ok"}` { panic("the broker said {reply}") }
+    mods.push(mod)
+    if mods.size > 512 { panic("the broker never filled up") }
+  }
+
+  if mods.size < 64 { panic("only {mods.size} mods fit") }
+  for edit mod in mods { mod.subscribe("hit", "observer") }
+  mods[0].publish("hit", "full house")
+  for edit mod in mods { mod.check_next_outcome("full house") }
+}
+
+fn main() {
+  run_broker("128M", run_out_of_memory)
+  run_broker("64M", port => run_beside_bystanders(port, pile_up_replies))
+  run_broker("128M", port => run_beside_bystanders(port, pile_up_outcomes))
+  run_broker("128M", port => run_beside_bystanders(port, run_hung_editors))
+  run_broker("64M", run_out_of_connections)
+}
