@@ -2,7 +2,9 @@
 // simulated network doesn't fail a write as a real one then does.
 import json
 import net
-import ./harness { Mod, message, run_broker }
+import random
+import tasks
+import ./harness { Mod, message, run_broker, wait_until_dropped }
 
 fn line(take request: json.Writer) -> Text { request.finish() + "\n" }
 
@@ -18,8 +20,10 @@ fn cap(event: Int) -> Text {
 
 fn cancel(event: Int) -> Text { line(message("cancel").put("event", event)) }
 
+// It closes once the lines have reached the broker's machine, which may not have read them yet.
 fn send_and_exit(take socket: net.Conn, lines: [Text]) {
   if Net.write(socket.id(), lines.join("")) is not :sent { panic("the requests weren't sent") }
+  while Net.unacked_bytes(socket.id()) > 0 and tasks.sleep(1ms) is :woke {}
 }
 
 // `ward` reads its turn in each of some hits, sends its answers and exits. Returns each hit's
@@ -55,13 +59,78 @@ fn check_publishes(lines: [Text], wanted: Int) {
     send_and_exit(net.connect("127.0.0.1", port), [hello] + lines)
     _ = observer.next("outcome")
 
-    // Once its name is free, nothing more can come from it.
-    harness.wait_until_dropped(port, "game")
-    observer.connection.send(publish_damage("end"))
-    var seen = 1
-    while observer.next("outcome").at("topic").text() == "log" { seen += 1 }
+    seen = 1 + outcomes_until_gone(port, edit observer, "game").size
     if seen != wanted { panic("{seen} of {wanted} events were published") }
   })
+}
+
+// Once a mod's name is free, nothing more can come from it.
+fn outcomes_until_gone(port: net.Port, edit observer: Mod, name: Str) -> List<Text> {
+  wait_until_dropped(port, name)
+  observer.connection.send(publish_damage("end"))
+  var outcomes = List<Text>()
+  loop {
+    outcome = observer.next("outcome")
+    if outcome.at("topic").text() == "end" { return outcomes }
+    outcomes.push(outcome.json())
+  }
+}
+
+// Requests of every kind, some of which are refused, and some so long that few fit in one read.
+fn drawn_requests(seed: Int) -> List<Text> {
+  var rng = random.new(u64(seed))
+  List.filled_by(1 + rng.below(300), _ => {
+    event = rng.below(40)
+    role = if rng.below(10) == 0 { "editor" } else { "observer" }
+    request = match rng.below(8) {
+      0 => line(message("pass").put("event", event))
+      1 => cap(event)
+      2 => cancel(event)
+      3 => line(message("subscribe").put("topic", "hit").put("role", role))
+      4 => line(message("unsubscribe").put("topic", "hit").put("role", role))
+      5 => line(message("report"))
+      6 => publish_damage("hit")
+      else => publish_damage("log")
+    }
+
+    " ".repeat(if rng.below(20) == 0 { rng.below(60_000) } else { 0 }) + request
+  })
+}
+
+type Exit = reads_its_replies | closes | closes_with_a_backlog
+
+// The outcomes that an editor's last requests lead to.
+fn outcomes_of(port: net.Port, requests: [Text], exit: Exit) -> List<Text> {
+  var ward = Mod(port, "ward"), observer = Mod(port, "o")
+  ward.subscribe("hit", "editor")
+  for topic in ["hit", "log"] { observer.subscribe(topic, "observer") }
+  observer.connection.send(publish_damage("hit").repeat(20))
+  observer.connection.flush()
+  for _ in 0..20 { _ = ward.next("turn") }
+
+  ward.subscribe("noise", "observer")
+  for _ in 0..20 {
+    observer.publish("noise", "x".repeat(if exit == :closes_with_a_backlog { 60_000 } else { 1 }))
+    _ = observer.next("outcome")
+    if exit != :closes_with_a_backlog { _ = ward.next("outcome") }
+  }
+
+  if exit == :reads_its_replies {
+    ward.connection.send(requests.join("") + line(message("hello").put("name", "ward")))
+    while not ward.connection.read_line(1 << 20).contains("already_named") {}
+  }
+
+  send_and_exit(take ward.socket, if exit == :reads_its_replies { [] } else { requests })
+  outcomes_until_gone(port, edit observer, "ward").sorted()
+}
+
+fn check_that_exiting_changes_nothing(seed: Int) {
+  requests = drawn_requests(seed)
+  var results = List<List<Text>>()
+  for exit in Exit.all {
+    run_broker("1G", port => results.push(outcomes_of(port, requests, exit)))
+    if results.last() != results[0] { panic("seed {seed} differs if the mod {exit.name}") }
+  }
 }
 
 fn main() {
@@ -72,4 +141,6 @@ fn main() {
   hundred = List.filled(100, publish_damage("log"))
   check_publishes(hundred + hundred, 200)
   check_publishes(hundred + ["nonsense\n"] + hundred, 100)
+
+  for seed in 0..12 { check_that_exiting_changes_nothing(seed) }
 }
