@@ -17,6 +17,7 @@
 11. A refused amendment changes no field, even one that it rightly set or adjusted.
 12. A topic on which nobody gives a priority runs in the order that names and declarations alone give.
 13. A refused `subscribe` leaves the mod's priority as it was.
+14. Every whole request that reaches the broker before my mod closes its connection is handled, in order, as if it had stayed.
 
 ## Other rules
 - Declarations belong to one topic, and may name mods that are absent. If one editor precedes an absent mod and another follows it, they run in that order, and a circle through it is refused.

@@ -61,6 +61,8 @@ A request that's **`refused`** changes nothing. Its `reason` is `circular` (with
 
 A **`goodbye`** ends the connection. Its `reason` is `bad_request` (with a `detail`), `name_taken`, `line_too_long`, `timed_out`, `too_slow`, `full` or `shutting_down`.
 
+A mod that closes its connection has every whole request that reached the broker carried out first, in order, even though the replies can't be delivered. A `goodbye`, such as for a `bad_request`, still ends the connection there, and a last line with no newline isn't a request. But when a socket is closed with messages unread, the mod's own system drops whatever it hasn't sent yet. **To be sure that its requests arrived,** a mod has to read the reply to its last one before it closes, or else shut only its sending side and read to the end.
+
 | Limit | Reason |
 |-|-|
 | A mod's or a topic's name is 1 to 64 of `a-z 0-9 _ - .`, and a field's is 1 to 64 bytes | `bad_request` |
@@ -130,6 +132,7 @@ The proofs begin once a request has been read and parsed, and end when a message
 Only tested:
 
 - That JSON is read and written faithfully, that each request is carried out and gets one reply with the right reason, and that an outbox's messages reach its mod whole and in order.
+- That a mod's last requests are carried out when it closes without waiting for the replies.
 - That a number's digits are read as its exact value, that just those out of range are refused, and that a result is written exactly. Also which `field` a refusal names, and the order of an amendment's changes.
 - The order among editors of one priority, and so that a topic with no priorities goes by name and declaration alone. Also which editors move up when a declaration outranks a priority, and that the rest still go by priority.
 - Who is on a topic's list of observers, and whether an editor has left since an event was published.
@@ -138,6 +141,6 @@ Only tested:
 - That unread messages and ended turns can't use up the memory that other mods need.
 - The limits, the goodbyes, and that a request doesn't copy the state of other mods, topics and events.
 
-REVIEWS.md has two bugs that these tests miss. Many mods that stop reading can use up memory, which stalls deadlines and disconnects other mods. And a mod that closes its connection without waiting for its replies can lose its last requests.
+REVIEWS.md has three bugs that these tests miss. When memory is short, deadlines can stall, and mods that are up to date can be disconnected.
 
 The tests compare every message that the broker sends with those of a plain model, src/model.tests. They also run the server on a simulated network and clock, and run the built program at its largest sizes.

@@ -88,7 +88,10 @@ fn write_outbox(socket: net.ConnId, mod: Name) {
   line_added = outbox.notify_for(mod)
   while line_added.wait_until(() => shared_state.read(Bus, bus => bus.outboxes.has_lines(mod))) {
     batch = memory.change((bus, _) => bus.take_batch(mod, batch_size))
-    if as_cleanup(() => Net.write(socket, batch)) is not :sent { return }
+
+    // Returning cancels the reader. If the mod has closed, that still has its last requests to
+    // carry out, and then ends by itself.
+    if as_cleanup(() => Net.write(socket, batch)) is not :sent | :closed { return }
   }
 }
 

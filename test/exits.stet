@@ -59,21 +59,24 @@ fn check_publishes(lines: [Text], wanted: Int) {
     send_and_exit(net.connect("127.0.0.1", port), [hello] + lines)
     _ = observer.next("outcome")
 
-    seen = 1 + outcomes_until_gone(port, edit observer, "game").size
+    seen = 1 + outcomes_until_gone(port, edit observer, "game", 1).size
     if seen != wanted { panic("{seen} of {wanted} events were published") }
   })
 }
 
-// Once a mod's name is free, nothing more can come from it.
-fn outcomes_until_gone(port: net.Port, edit observer: Mod, name: Str) -> List<Text> {
+// Returns the outcomes that an observer of every event has yet to read. Once a mod's name is free,
+// it can publish no more, but the events that were waiting for it may still be moving on.
+fn outcomes_until_gone(
+  port: net.Port,
+  edit observer: Mod,
+  name: Str,
+  read_count: Int,
+) -> List<Text> {
   wait_until_dropped(port, name)
-  observer.connection.send(publish_damage("end"))
-  var outcomes = List<Text>()
-  loop {
-    outcome = observer.next("outcome")
-    if outcome.at("topic").text() == "end" { return outcomes }
-    outcomes.push(outcome.json())
-  }
+  var probe = Mod(port, "probe")
+  probe.publish("end", "")
+  event_count = probe.next("published").at("event").int() - 1
+  List.filled_by(event_count - read_count, _ => observer.next("outcome").json())
 }
 
 // Requests of every kind, some of which are refused, and some so long that few fit in one read.
@@ -121,7 +124,7 @@ fn outcomes_of(port: net.Port, requests: [Text], exit: Exit) -> List<Text> {
   }
 
   send_and_exit(take ward.socket, if exit == :reads_its_replies { [] } else { requests })
-  outcomes_until_gone(port, edit observer, "ward").sorted()
+  outcomes_until_gone(port, edit observer, "ward", 20).sorted()
 }
 
 fn check_that_exiting_changes_nothing(seed: Int) {
