@@ -780,6 +780,27 @@ test "a declaration outranks a priority, for just as long as its editor stays" w
   })
 }
 
+test "a mod that follows a cap moves down with it, for just as long as the cap stays"
+    with scenarios {
+  with_server(() => {
+    join_editor("ward", priority(-100))
+    join_editor("zeal")
+    for mod in ["hud", "game"] { join(mod) }
+    expect send("hud", edit_hits(`,"after":["ward"]`)) == [subscribed(["zeal", "ward", "hud"])]
+    start_event(`{"damage":40}`, [
+      ("zeal", `"adjust":{"damage":{"times":3}}`),
+      ("ward", `"adjust":{"damage":{"max":30}}`),
+    ])
+    expect send("hud", pass).last() == ok
+    expect result_seen_by("game") == `{"damage":30} zeal amended, ward amended, hud passed`
+
+    close("ward")
+    wait(1s)
+    start_event(`{"damage":40}`, [("hud", `"set":{}`), ("zeal", `"set":{}`)])
+    expect result_seen_by("game") == `{"damage":40} hud passed, zeal passed`
+  })
+}
+
 test "a refused subscription leaves the mod's priority as it was" with scenarios {
   with_server(() => {
     (first_priority, order): (Text, List<Text>) =

@@ -33,7 +33,7 @@ test "a circle leaves out editors that only wait for it" {
 }
 
 test "ties go by declaration and name, whichever of six editors subscribes first" {
-  var waiting: List<Editor> = [
+  editors: List<Editor> = [
     editor("a", after: ["c"], priority: 5),
     editor("b", priority: 5),
     editor("c", priority: 5),
@@ -41,9 +41,7 @@ test "ties go by declaration and name, whichever of six editors subscribes first
     editor("e", priority: -1000),
     editor("f"),
   ]
-  var editors = List<Editor>()
-  while not waiting.is_empty() { editors.push(waiting.remove(each(0..waiting.size))) }
-  expect order_of(editors) == ["d", "c", "a", "b", "f", "e"]
+  expect order_however_declared(editors) == "d c a b f e"
 }
 
 test "a declaration outranks a priority, and moves up just the editors that have to go first" {
@@ -55,6 +53,56 @@ test "a declaration outranks a priority, and moves up just the editors that have
   )
 
   expect order_of(others + [first, second]) == ["b", "z", "a", "m", "x"]
+}
+
+// The order that editors run in, which mustn't depend on who subscribes first.
+fn order_however_declared(take waiting: List<Editor>) -> Text {
+  var editors = List<Editor>()
+  while not waiting.is_empty() { editors.push(waiting.remove(each(0..waiting.size))) }
+  order_of(editors).join(" ")
+}
+
+test "the editor whose priority is nearer 0 gives way to a declaration" {
+  ward = editor("ward", priority: -100)
+  zeal = editor("zeal")
+  hud = editor("hud", after: ["ward"])
+  a = editor("a", after: ["z"], priority: 10)
+  (editors, order): (List<Editor>, Text) = each(
+    ([ward, zeal, hud], "zeal ward hud"),
+    ([a, editor("m", priority: 5), editor("z")], "z a m"),
+    ([a, editor("m"), editor("z", priority: -10)], "z a m"),
+    ([a, editor("m"), editor("z", priority: -11)], "m z a"),
+    (
+      [editor("ward", before: ["ghost"], priority: -100), zeal, editor("hud", after: ["ghost"])],
+      "zeal ward hud",
+    ),
+    (
+      [
+        ward,
+        zeal,
+        hud,
+        editor("bar", after: ["hud"]),
+        editor("tax", priority: -50),
+        editor("floor", priority: -200),
+      ],
+      "zeal tax ward hud bar floor",
+    ),
+    (
+      [
+        editor("aegis", priority: -100),
+        editor("cap", priority: -100),
+        zeal,
+        editor("hud", after: ["aegis"]),
+      ],
+      "zeal aegis hud cap",
+    ),
+    (
+      [ward, zeal, editor("base", priority: 50), editor("hud", before: ["base"], after: ["ward"])],
+      "zeal ward hud base",
+    ),
+  )
+
+  expect order_however_declared(editors) == order
 }
 
 fn order_without(mod: Name, editors: [Editor]) -> List<Name> {
