@@ -11,7 +11,7 @@ import ./protocol {
 }
 import ./trail { Adjustments, Change, FieldName }
 
-data Member { mod: Name, asked: Subscribe }
+pub data Member { mod: Name, asked: Subscribe }
 
 // `so_far` is what observers would be sent if the event settled now.
 data OpenEvent {
@@ -121,9 +121,39 @@ fn place(editor: Member, editors: [Member], edit order: List<Member>, depth: Int
   true
 }
 
+// The editors that must follow one, directly or through others.
+fn followers(editor: Member, editors: [Member]) -> List<Member> {
+  var found = List<Member>()
+  for _ in editors {
+    found = editors.filter(other => editor.precedes(other) or found.any(one => one.precedes(other)))
+  }
+
+  found
+}
+
+fn running_priorities(editors: [Member]) -> Map<Name, Int> {
+  var runs_at = Map<Name, Int>()
+  for editor in editors.sorted_by(one => (-one.asked.priority.abs(), one.asked.priority < 0)) {
+    var priority: Int = editor.asked.priority
+    for other in editors {
+      taken = runs_at.get(other.mod) else continue
+      if followers(other, editors).has(editor) { priority = min(priority, taken) }
+      if followers(editor, editors).has(other) { priority = max(priority, taken) }
+    }
+
+    runs_at[editor.mod] = priority
+  }
+
+  runs_at
+}
+
 // Returns none if there's a circle.
-fn placed(editors: [Member]) -> List<Member>? {
-  ranked = editors.sorted_by(member => member.mod).sorted_by(member => -member.asked.priority)
+pub fn placed(editors: [Member]) -> List<Member>? {
+  runs_at = running_priorities(editors)
+  ranked = editors
+    .sorted_by(member => member.mod)
+    .sorted_by(member => -member.asked.priority)
+    .sorted_by(member => -runs_at[member.mod])
   var order = List<Member>()
   for member in ranked {
     if not place(member, ranked, edit order, 0) { return none }

@@ -1,3 +1,6 @@
+import ./model as plain { Member }
+import ./protocol { Subscribe }
+
 fn editor(name: Name, before: [Name] = [], after: [Name] = [], priority: Priority = 0) -> Editor {
   Editor { name, before: Set.of(before), after: Set.of(after), priority }
 }
@@ -173,15 +176,29 @@ fn honors(names: [Name], editors: [Editor]) -> Bool {
   }))
 }
 
-// Whether the first of these editors is ahead of a higher priority, though no chain of declarations
-// leads from it to a priority as high.
-fn is_needlessly_early(editors: [Frozen<Editor>]) -> Bool {
-  var chain = copy editors[..1]
-  for later in editors[1..] {
-    if chain.any(one => must_precede(one.value, later.value)) { chain.push(later) }
+// An editor, and those later in the list that a chain of declarations links it to.
+fn chain_from(editors: [Frozen<Editor>], is_linked: fn(Editor, Editor) -> Bool) -> List<Editor> {
+  var chain: List<Editor> = [editors[0].value]
+  for next in editors[1..] {
+    if chain.any(one => is_linked(one, next.value)) { chain.push(next.value) }
   }
 
-  editors.any(later => chain.all(one => one.priority < later.priority))
+  chain
+}
+
+// An editor is ahead of a higher priority only if a declaration takes one of the two past the
+// other, for the sake of a priority that's at least as far from 0 as its own.
+fn check_who_gave_way(editors: [Frozen<Editor>]) {
+  for j, high in editors {
+    for i, low in editors[..j] {
+      if low.priority >= high.priority { continue }
+      is_moved_up = chain_from(editors[i..], must_precede)
+        .any(one => one.priority >= high.priority and one.priority.abs() >= low.priority.abs())
+      is_moved_down = chain_from(editors[..=j].reversed(), (a, b) => must_precede(b, a))
+        .any(one => one.priority <= low.priority and one.priority.abs() >= high.priority.abs())
+      expect is_moved_up or is_moved_down
+    }
+  }
 }
 
 test "a lineup honors every declaration, and refuses just the circular ones" (steps: List<Step>) {
@@ -216,6 +233,73 @@ test "a lineup honors every declaration, and refuses just the circular ones" (st
       if names.find(earlier) is some(i) and names.find(later) is some(j) { expect i < j }
     }
 
-    for at in 0..names.size { expect not is_needlessly_early(lineup.editors[at..]) }
+    check_who_gave_way(lineup.editors)
   }
+}
+
+type Link = after | before | around_absent
+type Gap = Int where 1 <= it <= 7
+type Links = List<(Gap, Link)> where it.size <= 2
+type WideRank = Int where -3 <= it <= 3
+
+// An editor only follows those that were drawn before it, so there's never a circle.
+data Drawn { initial: Mod, priority: WideRank, links: Links, leaves: Bool }
+type Drawing = List<Drawn> where it.size <= 8
+
+fn editors_in(drawing: Drawing) -> List<Editor> {
+  var editors = List<Editor>()
+  for at, drawn in drawing {
+    var new = editor("{drawn.initial.name}{at}", priority: drawn.priority)
+    for (gap, link) in drawn.links {
+      if at == 0 { break }
+      edit earlier = editors[gap % at]
+      match link {
+        :after => new.after.add(earlier.name)
+        :before => earlier.before.add(new.name)
+        :around_absent => {
+          earlier.before.add("absent-{at}")
+          new.after.add("absent-{at}")
+        }
+      }
+    }
+
+    editors.push(new)
+  }
+
+  editors
+}
+
+fn order_in_model(editors: [Editor]) -> List<Name>? {
+  members = editors.map(one => Member {
+    mod: one.name,
+    asked: Subscribe {
+      topic: "hit",
+      role: :editor,
+      before: one.before.keys(),
+      after: one.after.keys(),
+      priority: one.priority,
+    },
+  })
+
+  plain.placed(members)?.map(member => member.mod)
+}
+
+test "a priority gives way only to one as far from 0, and only while it has to" (drawing: Drawing) {
+  editors = editors_in(drawing)
+  var lineup = Lineup()
+  for one in editors { lineup.declare(one) }
+  check_who_gave_way(lineup.editors)
+  expect lineup.names() == order_in_model(editors)
+
+  for at, drawn in drawing {
+    if drawn.leaves { lineup.withdraw(editors[at].name) }
+    if lineup.is_stale { lineup.refresh() }
+    check_who_gave_way(lineup.editors)
+  }
+}
+
+test "with no negative priority, editors only move up to make way" (drawing: Drawing) {
+  editors = editors_in(drawing).map(one => Editor { ..one, priority: one.priority.abs() })
+  by_own_priority = editors.sorted_by(one => (-one.priority, one.name)).map(one => Frozen.of(one))
+  expect order_of(editors) == arrange(by_own_priority).map(one => one.name)
 }
