@@ -1,7 +1,7 @@
 # Notes
 
 ## Open questions
-- **What if a priority contradicts a `before` or an `after`?** Say `a` has priority 10 and `"after":["z"]`, `m` has 5, and `z` has 0. The ticket puts `a` ahead of `z`, which rule 1 forbids, and rule 2 forbids refusing it as circular. So the declaration wins, and `z` moves up: `z`, `a`, `m`. That takes `z` past `m` too, and can take a cap past the mods that it should follow. Should `a` move down instead, or be refused for a new reason?
+None.
 
 ## Rules that must always hold
 1. My mod runs before the mods that it said it precedes, and after those that it said it follows.
@@ -18,11 +18,11 @@
 12. A topic on which nobody gives a priority runs in the order that names and declarations alone give.
 13. A refused `subscribe` leaves the mod's priority as it was.
 14. Every whole request that reaches the broker before my mod closes its connection is handled, in order, as if it had stayed.
+15. My editor's priority gives way only to one that's at least as far from 0.
 
 ## Other rules
 - Declarations belong to one topic, and may name mods that are absent. If one editor precedes an absent mod and another follows it, they run in that order, and a circle through it is refused.
-- Editors are placed from the highest priority to the lowest, and then in order of name, each after first placing those that must precede it, whatever their priority.
-- When an editor leaves, the rest keep their order until an editor next subscribes. But if it ran behind a lower priority or ahead of a higher one, they're placed afresh at the topic's next `publish` or `subscribe`, so that nobody stays moved up for a declaration that's gone.
+- When an editor leaves, the rest keep their order until an editor next subscribes. But if it ran behind a lower priority or ahead of a higher one, they're placed afresh at the topic's next `publish` or `subscribe`, so that nobody stays moved for a declaration that's gone.
 - A `priority` with an exponent, such as `1e2`, is a bad request, as a `deadline_ms` is. So is `null`.
 - An event keeps the order that stood when it was published. An editor that leaves loses its turn at once, even if it comes back. If it leaves just as its deadline passes, its verdict may be `left` or `late`.
 - An outcome goes to whoever is observing when the event settles, and to whoever then has its publisher's name. An event outlives its publisher.

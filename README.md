@@ -89,7 +89,13 @@ It's a whole number from -1000 to 1000, written without a point, and 0 if it's l
 
 Editors run from the highest priority to the lowest. Those of one priority go by their `before` and `after`, and then by name.
 
-**A `before` or an `after` outranks a priority.** An editor that must precede one with a higher priority is moved up ahead of it, for as long as that declaration stands. If `a` has priority 10 and `"after":["z"]`, `m` has 5 and `z` has 0, they run as `z`, `a`, `m`.
+**A `before` or an `after` outranks a priority,** and the editor whose priority is nearer 0 gives way, for as long as that declaration stands.
+
+1. The editors are taken by their priority's distance from 0, farthest first, and positive before negative on a tie.
+2. Each *runs at* its own priority, or else at the nearest that's no higher than any editor already taken that must precede it runs at, and no lower than any that must follow it. That includes precedence through other mods, present or absent.
+3. They're placed by the priority that they run at, then by their own, and then by name, each after those that must precede it.
+
+If `ward` has -100, `zeal` has 0, and `hud` has 0 and `"after":["ward"]`, then `hud` moves down: `zeal`, `ward`, `hud`. If `a` has 10 and `"after":["z"]`, `m` has 5 and `z` has 0, then `z` moves up: `z`, `a`, `m`.
 
 ## Adjusting a number
 
@@ -118,7 +124,7 @@ A refusal names the first adjusted field that fails, and the editor may answer a
 Proved, for every input:
 
 - **Order.** A topic's order honors every `before` and `after` that its editors sent, even around a mod that's absent, and a new declaration neither loses nor repeats an editor. So no circle is ever accepted. A declaration is refused as circular only if there really is a circle among those editors, and the order then stays as it was.
-- **Priorities.** A `subscribe` gives an editor the priority that it sent, on that topic alone, and one that's refused as circular changes none. An event's editors run from the highest priority to the lowest, so long as no `before` or `after` among them goes against a priority. If even one does, only the declarations are proved to hold, for that whole topic.
+- **Priorities.** A `subscribe` gives an editor the priority that it sent, on that topic alone, and one that's refused as circular changes none. An event's editors run from the highest priority to the lowest, so long as no `before` or `after` among them goes against a priority. If one does, the declarations still hold, and the priority that an editor is given to run at is its own, or another editor's that's at least as far from 0. The order that results is then only tested, for that whole topic.
 - **Turns.** An event starts as it was published, with its topic's order, and moves along it one editor at a time. A `turn` is queued only for the editor whose turn it is, and shows the fields as the editors before it left them.
 - **Late answers.** The broker takes an answer as coming from the name that its connection holds, and judges it by the clock. One that's late, out of turn or after a cancel is refused, and changes no event's fields or trail. Any other is refused only for its size, for an adjustment that can't be made, or because memory is short. No outcome shows a change by an editor whose verdict isn't `amended`.
 - **What an answer does.** An amendment sets, adjusts and removes just the fields that it names, and is `passed` just if they were already so. If one of its adjustments can't be made, it changes nothing. A pass changes no field. A cancel ends the event, with its editor and reason. Nothing but an answer changes or cancels an event, and no turn is repeated or given more time.
@@ -134,7 +140,7 @@ Only tested:
 - That JSON is read and written faithfully, that each request is carried out and gets one reply with the right reason, and that an outbox's messages reach its mod whole and in order.
 - That a mod's last requests are carried out when it closes without waiting for the replies.
 - That a number's digits are read as its exact value, that just those out of range are refused, and that a result is written exactly. Also which `field` a refusal names, and the order of an amendment's changes.
-- The order among editors of one priority, and so that a topic with no priorities goes by name and declaration alone. Also which editors move up when a declaration outranks a priority, and that the rest still go by priority.
+- The order among editors of one priority, and so that a topic with no priorities goes by name and declaration alone. Also which editors move when a declaration outranks a priority, that they move back when it's gone, and that the rest still go by priority.
 - Who is on a topic's list of observers, and whether an editor has left since an event was published.
 - That the timer runs, so that a late, departed or stuck mod holds nobody up past its deadline.
 - Which pair is forgotten first, which fields are remembered, and the `report`.

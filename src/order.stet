@@ -98,23 +98,87 @@ fn Lineup.editors_with(self, editor: Editor) -> List<Frozen<Editor>> {
     result,
     @editors.filter(other => other.name != editor.name) + [Frozen.of(editor)],
   )
-  claim is_by_priority(result)
+  claim if none_overrules(result, result) { is_by_priority(result) }
 
   var editors = @editors.filter(other => other.name != editor.name)
   editors.push(Frozen.of(editor))
   ranked(editors)
 }
 
-// Sorts editors from the highest priority to the lowest, and those of one priority by name.
+// Sorts editors by the priority that they run at, then by their own, and then by name.
 fn ranked(take editors: List<Frozen<Editor>>) -> List<Frozen<Editor>> {
-  claim is_permutation(result, old editors) and is_by_priority(result)
+  claim is_permutation(result, old editors)
+  claim if none_overrules(result, result) { is_by_priority(result) }
 
-  editors.sort_by(editor => (-editor.priority, editor.name[..]))
+  moved = moved_priorities(editors)
+  editors.sort_by(editor => {
+    runs_at = moved.get(editor.name) else editor.priority
+    (-runs_at, -editor.priority, editor.name[..])
+  })
+
   editors
 }
 
+// Returns the priority that each editor runs at, if that isn't its own.
+//
+// Of the editors that are waiting, the farthest from 0 keeps its priority. If that's positive, all
+// that must precede it move up to it, and if it's negative, all that must follow it move down.
+fn moved_priorities(editors: [Frozen<Editor>]) -> Map<Name, Priority> {
+  claim if none_overrules(editors, editors) { result.is_empty() }
+
+  // An editor gives way only to one whose priority is at least as far from 0.
+  claim every name, runs_at in result {
+    (any one in editors { one.name == name and one.priority.abs() <= runs_at.abs() })
+      and any leader in editors { leader.priority == runs_at }
+  }
+
+  var moved = Map<Name, Priority>(), waiting = List.filled_by(editors.size, at => at)
+  while waiting.find_max_by(at => (editors[at].priority.abs(), editors[at].priority))
+      is some(next) {
+    invariant every at in waiting { 0 <= at < editors.size }
+
+    leader = waiting.swap_remove(next)
+    priority = editors[leader].priority
+    if priority == 0 { break }
+    for at in take_pulled(editors, leader, edit waiting) {
+      if editors[at].priority != priority { moved[editors[at].name] = priority }
+    }
+  }
+
+  moved
+}
+
+// Takes from `waiting` the editors that `leader` pulls along, directly or through others. Each is a
+// position in `editors`.
+fn take_pulled(editors: [Frozen<Editor>], leader: Int, edit waiting: List<Int>) -> List<Int> {
+  proved require 0 <= leader < editors.size and every at in waiting {
+    0 <= at < editors.size and editors[at].priority.abs() <= editors[leader].priority.abs()
+  }
+
+  claim every at in waiting { (old waiting).has(at) }
+  claim every at in result { at == leader or (old waiting).has(at) }
+  claim if none_overrules(editors, editors) {
+    every at in result { editors[at].priority == editors[leader].priority }
+  }
+
+  var pulled: List<Int> = [leader], done = 0
+  while pulled.get(done) is some(puller) {
+    done += 1
+    found = waiting.filter(at => if editors[leader].priority > 0 {
+      must_precede(editors[at].value, editors[puller].value)
+    } else {
+      must_precede(editors[puller].value, editors[at].value)
+    })
+
+    waiting.retain(at => not found.has(at))
+    pulled.extend(found)
+  }
+
+  pulled
+}
+
 // The others keep their order, so a mod that crashes doesn't reshuffle the rest. But one that ran
-// out of rank may have been all that kept another ahead of a higher priority. That's left to
+// out of rank may have been all that kept another from its own priority. That's left to
 // `refresh`, since a mod can leave a thousand topics at once.
 pub fn Lineup.withdraw(edit self, mod: Name) {
   claim identical(@editors, (old @editors).filter(editor => editor.name != mod))
