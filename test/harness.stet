@@ -7,7 +7,7 @@ import tasks
 import server/listener
 
 // A client that does one thing at a time, so it doesn't read while it's blocked on a write.
-pub unique type Mod { pub socket: net.Conn, pub connection: listener.Connection }
+pub unique type Mod { name: Text, pub socket: net.Conn, pub connection: listener.Connection }
 
 pub fn Mod.new(port: net.Port, name: Str) -> Mod {
   var mod = say_hello(port, name)
@@ -18,7 +18,7 @@ pub fn Mod.new(port: net.Port, name: Str) -> Mod {
 pub fn say_hello(port: net.Port, name: Str) -> Mod {
   socket = net.connect("127.0.0.1", port)
   connection = listener.wrap_outgoing(socket.id(), 60s)
-  var mod = Mod { socket, connection }
+  var mod = Mod { name, socket, connection }
   mod.send(message("hello").put("name", name))
   mod
 }
@@ -69,6 +69,51 @@ pub fn Mod.append_to_next_event(edit self, suffix: Str) {
 
 pub fn Mod.check_next_outcome(edit self, text: Str) {
   if @next("outcome").at("fields").at("text").text() != text { panic("an outcome is wrong") }
+}
+
+// What a mod that reads all that it's sent does with a turn. One that rewrites sets the text to its
+// own name, padded to the same length.
+pub type Manner = silent | passes | rewrites
+
+// Handles the mod's next message, and returns it. It panics if the broker says goodbye.
+pub fn Mod.play_one(edit self, manner: Manner) -> List<u8> {
+  line = @connection.read_line(8 << 20)
+  if line.starts_with(`{"type":"goodbye"`) { panic("{@name} was told {line.utf8_lossy()}") }
+  if manner == :silent or not line.starts_with(`{"type":"turn"`) { return line }
+
+  turn = json.parse(line)
+  answer =
+    message(if manner == :passes { "pass" } else { "amend" }).put("event", turn.at("event").int())
+  @send(if manner == :passes {
+    answer
+  } else {
+    answer.raw("set", fields(@name.pad_end(turn.at("fields").at("text").text().size)))
+  })
+
+  line
+}
+
+// Has some mods read and answer while `work` runs. It panics if one loses its connection.
+pub fn while_playing<R, E>(take mods: List<Mod>, manner: Manner, work: fn() -> R fails E) -> R {
+  var players = mods
+  tasks.cancel_when_with(edit players, work, all => tasks.each(edit all, (_, mod) => {
+    mod.connection.idle_timeout = forever
+    loop {
+      _ = mod.play_one(manner) catch _ {
+        if tasks.is_canceled() { return }
+        panic("{mod.name} lost its connection")
+      }
+    }
+  }))
+}
+
+// Connects some mods, which all subscribe to hits.
+pub fn join_hits(port: net.Port, prefix: Str, count: Int, role: Str) -> List<Mod> {
+  List.filled_by(count, i => {
+    var mod = Mod(port, "{prefix}{i}")
+    mod.subscribe("hit", role)
+    mod
+  })
 }
 
 pub fn wait_until_dropped(port: net.Port, name: Str) {
