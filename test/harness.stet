@@ -84,17 +84,21 @@ pub fn Mod.play_one(edit self, manner: Manner) -> List<u8> {
   turn = json.parse(line)
   answer =
     message(if manner == :passes { "pass" } else { "amend" }).put("event", turn.at("event").int())
-  @send(if manner == :passes {
-    answer
-  } else {
-    answer.raw("set", fields(@name.pad_end(turn.at("fields").at("text").text().size)))
-  })
+  @send(
+    if manner == :passes {
+      answer
+    } else {
+      answer.raw("set", fields(@name.pad_end(turn.at("fields").at("text").text().size)))
+    }
+  )
 
   line
 }
 
 // Has some mods read and answer while `work` runs. It panics if one loses its connection.
 pub fn while_playing<R, E>(take mods: List<Mod>, manner: Manner, work: fn() -> R fails E) -> R {
+  if mods.is_empty() { return work() }
+
   var players = mods
   tasks.cancel_when_with(edit players, work, all => tasks.each(edit all, (_, mod) => {
     mod.connection.idle_timeout = forever
