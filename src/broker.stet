@@ -218,7 +218,7 @@ pub fn Broker.tell(edit self, edit tx: Tx, mod: Name, message: Message) {
   @outboxes.send(edit tx, mod, Frozen.of(message.line()))
 }
 
-pub fn Broker.take_batch(edit self, mod: Name, size: Int) -> Text {
+pub fn Broker.take_batch(edit self, mod: Name, size: Size) -> Frozen<List<u8>> {
   @outboxes.take_batch(mod, size)
 }
 

@@ -931,6 +931,16 @@ test "a mod that falls too far behind is told so, after whole lines with none mi
   })
 }
 
+test "a mod that's cut off and stays stuck gets no goodbye in the middle of a line" with scenarios {
+  with_server(() => {
+    join_observer("slow")
+    publish_burst(150)
+    wait(15s)
+    reply = write_bytes("slow", "", 1s)
+    expect reply.is_closed() and not reply.bytes().contains("goodbye")
+  })
+}
+
 // Publishes events of 60 KB, all at once.
 fn publish_burst(count: Int) {
   large_hit = publish_hit.replace("5000", "60000").replace("10", json.quote("x".repeat(60_000)))

@@ -21,7 +21,12 @@ pub fn notify_for(mod: Name) -> tasks.Notify { line_added.derive_from_text(mod) 
 // A line is frozen so that all of its receivers share one copy.
 data Queued { line: Frozen<Text>, since: MonotonicTime }
 
-type Outbox { queue: Queue<Queued> = Queue(), backlog: Int = 0, is_cut_off: Bool = false }
+type Outbox {
+  queue: Queue<Queued> = Queue(),
+  taken: Int = 0,    // the bytes of the first line that the writer has had
+  backlog: Int = 0,  // the bytes that it has yet to take
+  is_cut_off: Bool = false,
+}
 
 fn Outbox.is_too_far_behind(self, now: MonotonicTime) -> Bool {
   @backlog > max_backlog and @queue.first() is some(oldest) and now - oldest.since > max_lag
@@ -58,14 +63,23 @@ pub fn Outboxes.cut_off_slow_mods(edit self, edit tx: Tx) {
 
 // Cuts off the mod with the most unread. Returns false if none has enough to matter.
 pub fn Outboxes.cut_off_furthest_behind(edit self, edit tx: Tx) -> Bool {
-  behind = @by_mod.keys_where((_, outbox) => outbox.backlog > harmless_backlog)
+  behind =
+    @by_mod.keys_where((_, outbox) => not outbox.is_cut_off and outbox.backlog > harmless_backlog)
   furthest = behind.max_by(mod => @by_mod.at(mod).backlog) else return false
   @cut_off(edit tx, furthest)
   true
 }
 
+// A line that has been begun is kept, so that the goodbye can follow a whole one.
 fn Outboxes.cut_off(edit self, edit tx: Tx, mod: Name) {
-  @by_mod.put(mod, Outbox { is_cut_off: true })
+  outbox = @by_mod.at(mod)
+  var rest = Outbox { taken: outbox.taken, is_cut_off: true }
+  if outbox.taken > 0 and outbox.queue.first() is some(begun) {
+    rest.backlog = begun.line.value.size - outbox.taken
+    rest.queue.push_back(begun)
+  }
+
+  @by_mod.put(mod, rest)
   tx.wake_all(mod_cut_off)
 }
 
@@ -73,14 +87,23 @@ pub fn Outboxes.has_lines(self, mod: Name) -> Bool { not @by_mod.at(mod).queue.i
 
 pub fn Outboxes.is_cut_off(self, mod: Name) -> Bool { @by_mod.at(mod).is_cut_off }
 
-// Takes the oldest lines, until they reach `size` bytes.
-pub fn Outboxes.take_batch(edit self, mod: Name, size: Int) -> Text {
+// Takes the next `size` bytes at most, which may end partway through a line. Every writer holds its
+// batch at once, so none may have a copy of a long line. A batch is frozen because only then does
+// it count as the broker's memory, and not its connection's.
+pub fn Outboxes.take_batch(edit self, mod: Name, size: Size) -> Frozen<List<u8>> {
+  claim result.value.size <= size
+
   edit outbox = @by_mod.at_to_edit(mod)
-  var batch = ""
-  while batch.size < size and outbox.queue.pop_front() is some(queued) {
-    batch.add(queued.line.value)
+  var batch = List<u8>()
+  batch.reserve_exact(min(size, outbox.backlog))
+  while batch.size < size and outbox.queue.first() is some(queued) {
+    line = queued.line.value.bytes
+    end = min(line.size, outbox.taken + size - batch.size)
+    batch.extend(line[outbox.taken..end])
+    outbox.taken = if end < line.size { end } else { 0 }
+    if outbox.taken == 0 { outbox.queue.pop_front() }
   }
 
   outbox.backlog -= batch.size
-  batch
+  Frozen.of(batch)
 }

@@ -10,6 +10,10 @@ fn Outboxes.send_to_hud(edit self, line: Text) {
   @send(edit tx, "hud", Frozen.of(line))
 }
 
+fn Outboxes.take_from_hud(edit self, size: Size) -> Text {
+  @take_batch("hud", size).value.utf8_lossy()
+}
+
 fn Outboxes.check_after(edit self, time: Duration) {
   _ = tasks.sleep(time)
   var tx = Tx.for_test()
@@ -18,10 +22,32 @@ fn Outboxes.check_after(edit self, time: Duration) {
 
 test "lines come out whole and in order" {
   var outboxes = outboxes_with(["one\n", "two\n", "three\n"])
-  expect outboxes.take_batch("hud", 1) == "one\n"
+  expect outboxes.take_from_hud(4) == "one\n"
   expect outboxes.has_lines("hud")
-  expect outboxes.take_batch("hud", 100) == "two\nthree\n"
+  expect outboxes.take_from_hud(100) == "two\nthree\n"
   expect not outboxes.has_lines("hud")
+}
+
+type Line = Text where 1 <= it.size <= 12
+type BatchSize = Int where 1 <= it <= 20
+
+test "batches of any size add up to the lines, and to whole ones if the mod is cut off" (
+  lines: List<Line>,
+  sizes: List<BatchSize>,
+  is_cut_off: Bool,
+) {
+  var outboxes = outboxes_with(lines.map(line => copy line)), taken = List<u8>(), tx = Tx.for_test()
+  for size in sizes { taken.extend(outboxes.take_batch("hud", size).value) }
+  expect taken.size == min(sizes.sum(), lines.sum(line => line.size))
+
+  var wanted = ""
+  for line in lines {
+    if not is_cut_off or wanted.size < taken.size { wanted.add(line) }
+  }
+
+  if is_cut_off { outboxes.cut_off(edit tx, "hud") }
+  taken.extend(outboxes.take_batch("hud", 1 << 20).value)
+  expect taken == wanted.bytes and not outboxes.has_lines("hud")
 }
 
 test "a mod is cut off only if its backlog is both over 16 MiB and over 5 s old" {
@@ -34,10 +60,10 @@ test "a mod is cut off only if its backlog is both over 16 MiB and over 5 s old"
 
 test "what a mod has already read doesn't count toward its backlog" {
   var outboxes = outboxes_with(["x".repeat(17 << 20), "unread\n"])
-  _ = outboxes.take_batch("hud", 1)
+  _ = outboxes.take_from_hud(17 << 20)
   outboxes.check_after(6s)
   outboxes.send_to_hud("next\n")
-  expect outboxes.take_batch("hud", 100) == "unread\nnext\n"
+  expect outboxes.take_from_hud(100) == "unread\nnext\n"
 }
 
 test "a mod that has missed a line never gets a later one" {
