@@ -3,6 +3,7 @@
 import shared_state { PriorityQueue, SharedState, Table, Tx, Visitor }
 import tasks
 import ./conflicts { Tally }
+import ./debts { Debts }
 import ./event { Event }
 import ./name { Name }
 import ./order { Editor, Lineup }
@@ -32,6 +33,7 @@ pub shared port Bus = SharedState<Broker>
 
 pub type Broker {
   pub readonly outboxes: Outboxes = Outboxes(),
+  pub readonly debts: Debts = Debts(),
   pub readonly departures: Int = 0,  // how many times an editor has left a topic
   mods: Table<Name, Mod> = Table(),
   topics: Table<Name, Topic> = Table(),
@@ -116,6 +118,7 @@ type Topic { lineup: Lineup = Lineup(), observers: Set<Name> = Set() }
 
 fn Broker.visit_tables(edit self, edit visitor: Visitor) {
   @outboxes.visit_tables(edit visitor)
+  @debts.visit_tables(edit visitor)
   @mods.visit(edit visitor)
   @topics.visit(edit visitor)
   @open_events.visit(edit visitor)
@@ -215,7 +218,13 @@ pub fn Broker.tell(edit self, edit tx: Tx, mod: Name, message: Message) {
     receiver == mod and line.value == message.line()
   }
 
-  @outboxes.send(edit tx, mod, Frozen.of(message.line()))
+  line = if message is :turn(turn) {
+    @debts.share_turn(turn.event, message.line())
+  } else {
+    Frozen.of(message.line())
+  }
+
+  @outboxes.send(edit tx, mod, line)
 }
 
 pub fn Broker.take_batch(edit self, mod: Name, size: Size) -> Frozen<List<u8>> {
@@ -227,6 +236,8 @@ pub fn Broker.cut_off_slow_mods(edit self, edit tx: Tx) { @outboxes.cut_off_slow
 pub fn Broker.cut_off_furthest_behind(edit self, edit tx: Tx) -> Bool {
   @outboxes.cut_off_furthest_behind(edit tx)
 }
+
+fn Broker.observer_count(self, topic: Name) -> Int { @topics.get(topic)?.observers.size else 0 }
 
 fn Broker.is_stale(self, topic: Name) -> Bool { @topics.get(topic)?.lineup.is_stale == true }
 
@@ -268,7 +279,7 @@ fn Broker.subscribe(edit self, edit tx: Tx, mod: Name, request: Subscribe) {
 
   edit topic = @topics.get_or_insert(request.topic, Topic {})
   match request.role {
-    :observer => topic.observers.add(mod)
+    :observer => if topic.observers.add(mod) { @debts.add_observers(request.topic, 1) }
     :editor => {
       editor = Editor {
         name: mod,
@@ -313,7 +324,10 @@ fn Broker.unsubscribe(edit self, edit tx: Tx, mod: Name, subscription: Subscript
 
   edit topic = @topics.at_to_edit(subscription.topic)
   match subscription.role {
-    :observer => topic.observers.swap_remove(mod)
+    :observer => {
+      topic.observers.swap_remove(mod)
+      @debts.add_observers(subscription.topic, -1)
+    }
     :editor => {
       topic.lineup.withdraw(mod)
       @departures += 1
@@ -360,7 +374,7 @@ fn Broker.publish(edit self, edit tx: Tx, mod: Name, request: Publish) {
 
   @last_event += 1
   id = @last_event
-  @open_events.put(id, Event { id, topic: request.topic, publisher: mod, passage })
+  @open_events.put(id, Event { id, topic: request.topic, publisher: mod, passage: Box.of(passage) })
   @tell(edit tx, mod, :published(Published { event: id }))
   @pass_on(edit tx, id)
 }
@@ -452,6 +466,7 @@ fn Broker.pass_on(edit self, edit tx: Tx, id: Int) {
   event = @open_events.at(id)
   editor = event.passage.current_editor() else return @settle(edit tx, event.outcome())
   deadline = event.passage.deadline
+  @debts.record(event, @observer_count(event.topic))
   @tell(edit tx, editor, :turn(event.turn()))
 
   if deadline < @next_deadline() { tx.wake_all(deadline_moved_up) }
@@ -532,6 +547,7 @@ fn Broker.settle(edit self, edit tx: Tx, outcome: Outcome) {
   }
 
   @open_events.remove(outcome.event)
+  @debts.clear(outcome.event, outcome.topic, @observer_count(outcome.topic))
   @drop_old_deadlines()
   @open_counts.at_to_edit(outcome.publisher) -= 1
   if @open_counts.at(outcome.publisher) == 0 { @open_counts.remove(outcome.publisher) }

@@ -418,11 +418,24 @@ fn check_for_leftovers(model: Model) {
   expect mods == model.inboxes.size and topics == model.topics().size
   expect open_events == model.open_events().size and open_counts <= open_events
   expect open_events <= deadlines <= 2 * open_events
+  expect open_events > 0 or messages_allowed_for() == 0
+}
+
+// The messages that are owed, with an outcome for each open event's publisher.
+fn messages_allowed_for() -> Int {
+  shared_state.read(Bus, bus => bus.debts.messages + bus.open_events.size())
 }
 
 fn compare(edit model: Model, steps: [Step]) {
   for step in steps {
+    allowed = messages_allowed_for()
     take_step(edit model, step)
+
+    // What nobody asked for, and so can't be refused, was all allowed for beforehand.
+    if step is :run_timer | :run_rescue {
+      expect model.inboxes.values().sum(inbox => inbox.size) <= allowed - messages_allowed_for()
+    }
+
     for mod in model.inboxes.keys() { expect receive(mod) == model.receive(mod) }
     check_for_leftovers(model)
   }

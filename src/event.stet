@@ -4,7 +4,8 @@ import ./passage { Passage }
 import ./protocol { Outcome, PastTurn, Turn }
 import ./trail { FieldName, replayed }
 
-pub data Event { id: Int, topic: Name, publisher: Name, passage: Passage }
+// The passage is boxed so that the table of open events takes little more memory when it doubles.
+pub data Event { id: Int, topic: Name, publisher: Name, passage: Box<Passage> }
 
 // What the current editor is shown.
 pub fn Event.turn(self) -> Turn {

@@ -3,7 +3,6 @@ import json
 import net
 import shared_state
 import tasks
-import server/config
 import server/listener
 import ./broker { Broker, Bus }
 import ./memory
@@ -99,9 +98,7 @@ fn write_outbox(socket: net.ConnId, mod: Name) {
 }
 
 fn handle_request(mod: Name, request: Request) {
-  if request.needs_memory() and not config.has_memory_for_growth() {
-    return refuse(mod, Refusal { reason: :out_of_memory })
-  }
+  if not memory.has_room_for(request) { return refuse(mod, Refusal { reason: :out_of_memory }) }
 
   memory.change((bus, tx) => bus.handle(edit tx, mod, request)) catch refusal {
     refuse(mod, refusal)
