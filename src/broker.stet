@@ -233,9 +233,9 @@ pub fn Broker.take_batch(edit self, mod: Name, size: Size) -> Frozen<List<u8>> {
 
 pub fn Broker.cut_off_slow_mods(edit self, edit tx: Tx) { @outboxes.cut_off_slow_mods(edit tx) }
 
-pub fn Broker.cut_off_furthest_behind(edit self, edit tx: Tx) -> Bool {
-  @outboxes.cut_off_furthest_behind(edit tx)
-}
+pub fn Broker.cut_off(edit self, edit tx: Tx, mod: Name) { @outboxes.cut_off(edit tx, mod) }
+
+pub fn Broker.mark_stuck(edit self, mod: Name) { @outboxes.mark_stuck(mod) }
 
 fn Broker.observer_count(self, topic: Name) -> Int { @topics.get(topic)?.observers.size else 0 }
 

@@ -24,8 +24,8 @@ claim never uses Broker.settle except [Broker.pass_on]
 claim never uses Broker.announce except [Broker.settle]
 claim never uses Outboxes.send except [Broker.tell, Broker.announce]
 
-// No change is made before there's room for it.
-claim never uses shared_state.change except [memory.change]
+// No change is made before there's room for it, other than to make room.
+claim never uses shared_state.change except [memory.change, memory.cut_off]
 
 data Options is cli.Cli {
   listen: net.Address,  // where the game and its mods connect

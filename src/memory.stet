@@ -1,7 +1,9 @@
 // Decides what there's memory for, and is the one way to change the broker.
 import serving
 import shared_state { Tx }
+import tasks
 import ./broker { Broker, Bus }
+import ./name { Name }
 import ./protocol { Request }
 
 // Shares of the memory limit, for what the broker holds together with what its open events owe.
@@ -9,6 +11,7 @@ import ./protocol { Request }
 // connections, and for a table that doubles.
 const new_work_percent = 56
 const amendment_percent = 60
+const reply_percent = 64
 
 // What it takes to build the largest outcome. It's counted as held, so that it's always free.
 const working_room = 6 << 20
@@ -25,9 +28,24 @@ fn is_past(percent: Int) -> Bool {
   serving.lasts_past(percent, (owed + working_room) / page_size)
 }
 
+// To make room, it cuts off mods that have stopped reading, from the furthest behind.
 pub fn has_room_for(request: Request) -> Bool {
   if not request.needs_memory() { return true }
-  not is_past(if request is :amend(_) { amendment_percent } else { new_work_percent })
+
+  while is_past(if request is :amend(_) { amendment_percent } else { new_work_percent }) {
+    if furthest_behind() is some(mod) and is_stuck(mod) { cut_off(mod) } else { return false }
+  }
+
+  true
+}
+
+// Call this after a reply that nothing was set aside for. While memory is full, it waits for the
+// mod to catch up, so that one that sends requests and reads no replies harms only itself.
+pub fn wait_for_reader(mod: Name) {
+  while is_past(reply_percent) and shared_state.read(Bus, bus => bus.outboxes.is_behind(mod)) {
+    if is_stuck(mod) { return cut_off(mod) }
+    if tasks.sleep(10ms) is not :woke { return }
+  }
 }
 
 pub fn change<R: Owned, E>(f: fn(edit Broker, edit Tx) -> R fails E) -> R fails E {
@@ -35,8 +53,22 @@ pub fn change<R: Owned, E>(f: fn(edit Broker, edit Tx) -> R fails E) -> R fails 
   shared_state.change(Bus, f)
 }
 
+// This is the last resort, should the broker have misjudged what it needs.
 fn make_room() {
-  while serving.lasts_past(max_memory_percent, 0) {
-    if not shared_state.change(Bus, (bus, tx) => bus.cut_off_furthest_behind(edit tx)) { return }
+  while serving.lasts_past(max_memory_percent, 0) and furthest_behind() is some(mod) {
+    cut_off(mod)
   }
+}
+
+fn furthest_behind() -> Name? {
+  shared_state.read(Bus, bus => bus.outboxes.furthest_behind())
+}
+
+fn is_stuck(mod: Name) -> Bool { shared_state.read(Bus, bus => bus.outboxes.is_stuck(mod)) }
+
+fn cut_off(mod: Name) {
+  shared_state.change(Bus, (bus, tx) => bus.cut_off(edit tx, mod))
+
+  // What a change removes is only freed by the next one.
+  shared_state.change(Bus, (_, _) => {})
 }

@@ -11,6 +11,7 @@ const max_lag = 5s
 
 // A mod with no more than this unread isn't what's filling memory.
 const harmless_backlog = 64 << 10
+const harmless_line_count = 256
 
 const line_added = tasks.Notify.new()
 pub const mod_cut_off: tasks.Notify = tasks.Notify.new()
@@ -23,13 +24,18 @@ data Queued { line: Frozen<Text>, since: MonotonicTime }
 
 type Outbox {
   queue: Queue<Queued> = Queue(),
-  taken: Int = 0,    // the bytes of the first line that the writer has had
-  backlog: Int = 0,  // the bytes that it has yet to take
+  taken: Int = 0,          // the bytes of the first line that the writer has had
+  backlog: Int = 0,        // the bytes that it has yet to take
+  is_stuck: Bool = false,  // whether the mod has stopped reading the last batch
   is_cut_off: Bool = false,
 }
 
 fn Outbox.is_too_far_behind(self, now: MonotonicTime) -> Bool {
   @backlog > max_backlog and @queue.first() is some(oldest) and now - oldest.since > max_lag
+}
+
+fn Outbox.is_behind(self) -> Bool {
+  not @is_cut_off and (@backlog > harmless_backlog or @queue.size() > harmless_line_count)
 }
 
 pub type Outboxes { by_mod: Table<Name, Outbox> = Table() }
@@ -61,17 +67,14 @@ pub fn Outboxes.cut_off_slow_mods(edit self, edit tx: Tx) {
   }
 }
 
-// Cuts off the mod with the most unread. Returns false if none has enough to matter.
-pub fn Outboxes.cut_off_furthest_behind(edit self, edit tx: Tx) -> Bool {
-  behind =
-    @by_mod.keys_where((_, outbox) => not outbox.is_cut_off and outbox.backlog > harmless_backlog)
-  furthest = behind.max_by(mod => @by_mod.at(mod).backlog) else return false
-  @cut_off(edit tx, furthest)
-  true
+// Returns the mod with the most unread, unless it has too little to matter.
+pub fn Outboxes.furthest_behind(self) -> Name? {
+  behind = @by_mod.keys_where((_, outbox) => outbox.is_behind())
+  behind.max_by(mod => @by_mod.at(mod).backlog)
 }
 
 // A line that has been begun is kept, so that the goodbye can follow a whole one.
-fn Outboxes.cut_off(edit self, edit tx: Tx, mod: Name) {
+pub fn Outboxes.cut_off(edit self, edit tx: Tx, mod: Name) {
   outbox = @by_mod.at(mod)
   var rest = Outbox { taken: outbox.taken, is_cut_off: true }
   if outbox.taken > 0 and outbox.queue.first() is some(begun) {
@@ -84,6 +87,13 @@ fn Outboxes.cut_off(edit self, edit tx: Tx, mod: Name) {
 }
 
 pub fn Outboxes.has_lines(self, mod: Name) -> Bool { not @by_mod.at(mod).queue.is_empty() }
+
+pub fn Outboxes.is_behind(self, mod: Name) -> Bool { @by_mod.at(mod).is_behind() }
+
+pub fn Outboxes.is_stuck(self, mod: Name) -> Bool { @by_mod.at(mod).is_stuck }
+
+// It lasts until the next batch is taken.
+pub fn Outboxes.mark_stuck(edit self, mod: Name) { @by_mod.at_to_edit(mod).is_stuck = true }
 
 pub fn Outboxes.is_cut_off(self, mod: Name) -> Bool { @by_mod.at(mod).is_cut_off }
 
@@ -105,5 +115,6 @@ pub fn Outboxes.take_batch(edit self, mod: Name, size: Size) -> Frozen<List<u8>>
   }
 
   outbox.backlog -= batch.size
+  outbox.is_stuck = false
   Frozen.of(batch)
 }

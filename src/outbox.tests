@@ -81,9 +81,23 @@ test "to free memory, mods are cut off from the furthest behind, down to 64 KiB"
     outboxes.send(edit tx, mods[at], Frozen.of("x".repeat(size)))
   }
 
-  expect outboxes.cut_off_furthest_behind(edit tx)
-  expect mods.filter(mod => outboxes.is_cut_off(mod)) == ["log"]
-  expect outboxes.cut_off_furthest_behind(edit tx)
-  expect not outboxes.cut_off_furthest_behind(edit tx)
+  expect outboxes.furthest_behind() == "log"
+  outboxes.cut_off(edit tx, "log")
+  expect outboxes.furthest_behind() == "hud"
+  outboxes.cut_off(edit tx, "hud")
+  expect outboxes.furthest_behind() is none
   expect mods.filter(mod => outboxes.is_cut_off(mod)) == ["hud", "log"]
+}
+
+test "a mod is also behind if it has over 256 short lines unread" {
+  count = each(256, 257)
+  expect outboxes_with(List.filled(count, "ok\n")).is_behind("hud") == (count > 256)
+}
+
+test "a mod is no longer stuck once it takes another batch" {
+  var outboxes = outboxes_with(["one\n", "two\n"])
+  outboxes.mark_stuck("hud")
+  expect outboxes.is_stuck("hud")
+  _ = outboxes.take_from_hud(1)
+  expect not outboxes.is_stuck("hud")
 }

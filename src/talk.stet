@@ -12,6 +12,10 @@ import ./protocol { Goodbye, GoodbyeReason, Message, Refusal, Request, max_line_
 
 const batch_size = 64 << 10
 
+// A mod whose socket takes nothing for this long has stopped reading.
+const max_pause = 1s
+const max_blocked_time = 30s
+
 pub const options: listener.Options = listener.Options {
   read_timeout: 60s,
   shutdown_timeout: 6s,  // This covers the 5 s that `write_outbox` may take to finish.
@@ -90,23 +94,36 @@ fn write_outbox(socket: net.ConnId, mod: Name) {
 
     // Returning cancels the reader. If the mod has closed, that still has its last requests to
     // carry out, and then ends by itself.
-    if as_cleanup(() => Net.write(socket, batch.value)) is :sent | :closed { continue }
+    if as_cleanup(() => write_batch(socket, mod, batch.value)) is :sent | :closed { continue }
 
     // This may be the middle of a line, so no goodbye can follow.
     return Net.shutdown(socket)
   }
 }
 
+// Only the socket can tell that a mod is stuck. The age of its lines can't, since they also wait
+// while the broker is busy, or while the mod works through a burst.
+fn write_batch(socket: net.ConnId, mod: Name, batch: [u8]) -> Net.write {
+  (end, sent) = net.write_counted(socket, batch, max_pause)
+  if end is not :timed_out { return end }
+
+  memory.change((bus, _) => bus.mark_stuck(mod))
+  tasks.limit_waits(max_blocked_time - max_pause, () => Net.write(socket, batch[sent..]))
+}
+
 fn handle_request(mod: Name, request: Request) {
   if not memory.has_room_for(request) { return refuse(mod, Refusal { reason: :out_of_memory }) }
 
   memory.change((bus, tx) => bus.handle(edit tx, mod, request)) catch refusal {
-    refuse(mod, refusal)
+    return refuse(mod, refusal)
   }
+
+  if request is :unsubscribe(_) { memory.wait_for_reader(mod) }
 }
 
 fn refuse(mod: Name, refusal: Refusal) {
   memory.change((bus, tx) => bus.tell(edit tx, mod, :refused(refusal)))
+  memory.wait_for_reader(mod)
 }
 
 pub fn send_goodbye(socket: net.Conn, end: listener.EndReason) {

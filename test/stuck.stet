@@ -1,5 +1,6 @@
 // Runs the built broker with many mods that have stopped reading, and too little memory for them.
 import net
+import tasks
 import ./harness { Mod, check_in_time, join_hits, run_broker, while_playing }
 
 const large_text_size = 60_000
@@ -34,8 +35,30 @@ fn run_stuck_mods(port: net.Port, role: Str, event_count: Int) {
   }
 }
 
+// Sends a mod the outcomes of its own events, until it has about 6 MB unread or is refused.
+fn leave_unread(port: net.Port, name: Str, text: Str) -> Mod {
+  var mod = Mod(port, name)
+  for _ in 0..50 { mod.publish("noise", text) }
+  mod
+}
+
+// Stuck mods fill memory, though none has the 16 MiB that would get it cut off otherwise.
+fn run_small_backlogs(port: net.Port) {
+  var game = Mod(port, "game")
+  text = "x".repeat(large_text_size)
+  _stuck = List.filled_by(12, i => leave_unread(port, "stuck-{i}", text))
+
+  // They're dropped to make room for the game, long before their writes time out.
+  _ = tasks.sleep(3s)
+  for _ in 0..100 {
+    game.publish("hit", text)
+    game.check_next_outcome(text)
+  }
+}
+
 fn main() {
   run_broker("128M", run_large_outcomes)
   run_broker("64M", port => run_stuck_mods(port, "editor", 20))
   run_broker("64M", port => run_stuck_mods(port, "observer", 400))
+  run_broker("64M", run_small_backlogs)
 }
