@@ -235,6 +235,8 @@ pub fn Broker.cut_off_slow_mods(edit self, edit tx: Tx) { @outboxes.cut_off_slow
 
 pub fn Broker.cut_off(edit self, edit tx: Tx, mod: Name) { @outboxes.cut_off(edit tx, mod) }
 
+pub fn Broker.report_size(self) -> Int { @tally.report_size() }
+
 pub fn Broker.mark_stuck(edit self, mod: Name) { @outboxes.mark_stuck(mod) }
 
 fn Broker.observer_count(self, topic: Name) -> Int { @topics.get(topic)?.observers.size else 0 }

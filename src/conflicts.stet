@@ -1,4 +1,5 @@
 // Counts how often one mod overwrites another's change, to find those that keep doing it.
+import json { Json }
 import shared_state { KeyQueue, Table, Visitor }
 import ./name { Name }
 import ./trail { Change, FieldName }
@@ -19,6 +20,8 @@ pub data Conflict {
   events: Int,
   fields: List<FieldName>,
 }
+
+pub Conflict is Json
 
 // Whether a mod changed a field before `end`, and no change between the two discarded that field.
 spec fn has_standing_change(mod: Name, field: FieldName, changes: [Change], end: Int) -> Bool {
@@ -191,6 +194,16 @@ pub fn Tally.report(self) -> List<Conflict> {
   var conflicts = rivalries.map(rivalry => copy @by_rivalry.at(rivalry))
   conflicts.sort_by(one => (-one.events, one.topic[..], one.overwriter[..], one.overwritten[..]))
   conflicts
+}
+
+// The bytes of JSON in the report's conflicts, found without holding them all.
+pub fn Tally.report_size(self) -> Int {
+  var size = 0
+  @by_rivalry.each((_, conflict) => {
+    if conflict.events >= min_events { size += json.encode(conflict).size }
+  })
+
+  size
 }
 
 // A change that discards overwrites each earlier one to the same field, back to and including the

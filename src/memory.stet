@@ -10,11 +10,14 @@ import ./protocol { Request }
 // Events are refused first, so that those that are open can still be amended. The rest is for
 // connections, and for a table that doubles.
 const new_work_percent = 56
-const amendment_percent = 60
+const answer_percent = 60
 const reply_percent = 64
 
 // What it takes to build the largest outcome. It's counted as held, so that it's always free.
 const working_room = 6 << 20
+
+// While a report is built, it takes this many times its size.
+const report_copies = 4
 
 // From 75%, shared_state panics at any change that adds a row, whoever asked for it.
 const max_memory_percent = 72
@@ -23,16 +26,23 @@ const max_memory_percent = 72
 const queued_size = 128
 const page_size = 4096
 
-fn is_past(percent: Int) -> Bool {
+fn is_past(percent: Int, more_bytes: Int = 0) -> Bool {
   owed = shared_state.read(Bus, bus => bus.debts.messages) * queued_size
-  serving.lasts_past(percent, (owed + working_room) / page_size)
+  serving.lasts_past(percent, (owed + working_room + more_bytes) / page_size)
 }
 
-// To make room, it cuts off mods that have stopped reading, from the furthest behind.
 pub fn has_room_for(request: Request) -> Bool {
   if not request.needs_memory() { return true }
 
-  while is_past(if request is :amend(_) { amendment_percent } else { new_work_percent }) {
+  percent = if request is :amend(_) | :cancel(_) { answer_percent } else { new_work_percent }
+  reply_size = if request is :report { shared_state.read(Bus, bus => bus.report_size()) } else { 0 }
+  is_free_below(percent, reply_size)
+    and (reply_size == 0 or is_free_below(reply_percent, report_copies * reply_size))
+}
+
+// To make room, it cuts off mods that have stopped reading, from the furthest behind.
+fn is_free_below(percent: Int, bytes: Int) -> Bool {
+  while is_past(percent, bytes) {
     if furthest_behind() is some(mod) and is_stuck(mod) { cut_off(mod) } else { return false }
   }
 

@@ -8,6 +8,7 @@ import ./trail { Adjustments, Change, FieldName, Fields }
 
 pub const max_line_size = 64 << 10
 const max_depth = 32
+const max_short_reason_size = 256
 
 // What a mod sends.
 pub type Request =
@@ -57,7 +58,8 @@ pub data Amend {
 pub fn Request.needs_memory(self) -> Bool {
   match self {
     :subscribe(_) | :publish(_) | :amend(_) | :report => true
-    :hello(_) | :unsubscribe(_) | :pass(_) | :cancel(_) => false
+    :cancel(cancel) => cancel.reason is some(reason) and reason.size > max_short_reason_size
+    :hello(_) | :unsubscribe(_) | :pass(_) => false
   }
 }
 

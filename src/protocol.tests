@@ -32,6 +32,12 @@ test "when memory is short, a mod can still join, leave and end its turn" {
   expect not parse_request(line).needs_memory()
 }
 
+test "a cancel needs memory only if its reason is over 256 bytes" {
+  size = each(256, 257)
+  line = `{"type":"cancel","event":1,"reason":"` + "x".repeat(size) + `"}`
+  expect parse_request(line).needs_memory() == (size > 256)
+}
+
 test "any JSON value goes out as it came in, on one line" (sample: json.Sample) {
   value = json.encode(sample.tree())
   request = publish(`{"value":` + " \r\t{value}\r }")

@@ -74,4 +74,5 @@ fn run_largest_reports(port: net.Port) {
 fn main() {
   run_broker("128M", run_large_outcome)
   run_broker("128M", run_largest_reports)
+  run_broker("64M", run_largest_reports)
 }

@@ -1,7 +1,7 @@
 // Runs the built broker with many mods that have stopped reading, and too little memory for them.
 import net
 import tasks
-import ./harness { Mod, check_in_time, join_hits, run_broker, while_playing }
+import ./harness { Mod, check_in_time, join_hits, message, run_broker, while_playing }
 
 const large_text_size = 60_000
 
@@ -56,9 +56,29 @@ fn run_small_backlogs(port: net.Port) {
   }
 }
 
+// A cancel is served however short memory is, but its reason goes to observers that may be stuck.
+fn run_long_reasons(port: net.Port) {
+  _stuck = join_hits(port, "stuck-", 1, "observer")
+  var ward = Mod(port, "ward")
+  ward.subscribe("hit", "editor")
+  for _ in 0..1024 { ward.publish("hit", "") }
+  for _ in 0..1024 { _ = ward.next("turn") }
+
+  reason = "x".repeat(65_000)
+  for event in 1..=1024 {
+    ward.send(message("cancel").put("event", event).put("reason", reason))
+    if ward.connection.read_line(256).contains("out_of_memory") {
+      ward.send(message("cancel").put("event", event))
+    }
+
+    if ward.next("outcome").at("event").int() != event { panic("an outcome is wrong") }
+  }
+}
+
 fn main() {
   run_broker("128M", run_large_outcomes)
   run_broker("64M", port => run_stuck_mods(port, "editor", 20))
   run_broker("64M", port => run_stuck_mods(port, "observer", 400))
   run_broker("64M", run_small_backlogs)
+  run_broker("64M", run_long_reasons)
 }
