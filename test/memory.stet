@@ -119,10 +119,35 @@ fn run_out_of_connections(port: net.Port) {
   for edit mod in mods { mod.check_next_outcome("full house") }
 }
 
+// Observers fill memory with their subscriptions, and then all close their connections.
+fn run_mass_departure(port: net.Port) {
+  var mods = List<Mod>(), is_full = false
+  while not is_full {
+    var mod = Mod(port, "mod-{mods.size}".pad_end(64, '-'))
+    for i in 0..1024 {
+      mod.send(message("subscribe").put("topic", "topic-{i}").put("role", "observer"))
+    }
+
+    for _ in 0..1024 {
+      if mod.connection.read_line(256).contains("out_of_memory") { is_full = true }
+    }
+
+    mods.push(mod)
+  }
+
+  count = mods.size
+  mods.clear()
+  for i in 0..count { wait_until_dropped(port, "mod-{i}".pad_end(64, '-')) }
+  var game = Mod(port, "game")
+  game.publish("topic-0", "room again")
+  game.check_next_outcome("room again")
+}
+
 fn main() {
   run_broker("128M", run_out_of_memory)
   run_broker("64M", port => run_beside_bystanders(port, pile_up_replies))
   run_broker("128M", port => run_beside_bystanders(port, pile_up_outcomes))
   run_broker("128M", port => run_beside_bystanders(port, run_hung_editors))
   run_broker("64M", run_out_of_connections)
+  run_broker("32M", run_mass_departure)
 }
