@@ -77,7 +77,7 @@ pub type Broker {
   }
 
   // Only a mod's own request or departure changes a topic's order.
-  claim every method except [handle, subscribe, refresh, unsubscribe, unsubscribe_all, leave] {
+  claim every method except [handle, subscribe, refresh, unsubscribe, unsubscribe_some, leave] {
     every topic: Name { identical(@topics.get(topic), (old @topics).get(topic)) }
   }
 
@@ -139,19 +139,20 @@ pub fn Broker.join(edit self, edit tx: Tx, mod: Name) -> Bool {
 }
 
 // This and `leave` run as cleanups, which nothing retries, so they only remove rows. The events
-// that were waiting for the mod are left to `rescue`.
-pub fn Broker.unsubscribe_all(edit self, edit tx: Tx, mod: Name) {
+// that were waiting for the mod are left to `rescue`. Returns whether it has subscriptions left.
+pub fn Broker.unsubscribe_some(edit self, edit tx: Tx, mod: Name, count: Size) -> Bool {
   claim before Broker.unsubscribe(_, _, leaver, _) { leaver == mod }
 
-  subscriptions = (@mods.get(mod) else return).subscriptions.keys()
-  for subscription in subscriptions { @unsubscribe(edit tx, mod, subscription) }
+  subscriptions = (@mods.get(mod) else return false).subscriptions.keys()
+  for subscription in subscriptions.first_items(count) { @unsubscribe(edit tx, mod, subscription) }
+  subscriptions.size > count
 }
 
 pub fn Broker.leave(edit self, edit tx: Tx, mod: Name) {
   claim before Broker.unsubscribe(_, _, leaver, _) { leaver == mod }
   claim if (old @mods).has(mod) { Outboxes.close(mod: mod) called }
 
-  @unsubscribe_all(edit tx, mod)
+  _ = @unsubscribe_some(edit tx, mod, max_subscriptions)
   @mods.remove(mod)
   @outboxes.close(mod)
 }

@@ -11,6 +11,7 @@ import ./outbox
 import ./protocol { Goodbye, GoodbyeReason, Message, Refusal, Request, max_line_size }
 
 const batch_size = 64 << 10
+const topics_per_change = 64
 
 // A mod whose socket takes nothing for this long has stopped reading.
 const max_pause = 1s
@@ -32,8 +33,10 @@ fn leave(mod: Name) { memory.change((bus, tx) => bus.leave(edit tx, mod)) }
 // seconds while its outbox is written.
 unique type Hearing { mod: Name } cleanup unsubscribe_all(mod)
 
+// A change copies each topic that it edits, and there may be no room to copy them all. No other
+// task runs between these changes.
 fn unsubscribe_all(mod: Name) {
-  memory.change((bus, tx) => bus.unsubscribe_all(edit tx, mod))
+  while memory.change((bus, tx) => bus.unsubscribe_some(edit tx, mod, topics_per_change)) {}
 }
 
 pub fn handle_connection(edit connection: listener.Connection) {
