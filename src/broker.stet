@@ -3,7 +3,7 @@
 import shared_state { PriorityQueue, SharedState, Table, Tx, Visitor }
 import tasks
 import ./conflicts { Tally }
-import ./debts { Debts }
+import ./debts { Debt, Debts }
 import ./event { Event }
 import ./name { Name }
 import ./order { Editor, Lineup }
@@ -22,6 +22,8 @@ const max_fields = 256
 const max_event_size = 64 << 10
 const max_changes = 4096
 const max_trail_size = 1 << 20
+
+const ok_line: Text = Message.ok.line()
 
 // Wakes when `next_deadline` has become earlier.
 pub const deadline_moved_up: tasks.Notify = tasks.Notify.new()
@@ -219,10 +221,10 @@ pub fn Broker.tell(edit self, edit tx: Tx, mod: Name, message: Message) {
     receiver == mod and line.value == message.line()
   }
 
-  line = if message is :turn(turn) {
-    @debts.share_turn(turn.event, message.line())
-  } else {
-    Frozen.of(message.line())
+  line = match message {
+    :ok => Frozen.of(ok_line)
+    :turn(turn) => @open_events.at_to_edit(turn.event).share_turn(message.line())
+    else => Frozen.of(message.line())
   }
 
   @outboxes.send(edit tx, mod, line)
@@ -239,8 +241,6 @@ pub fn Broker.cut_off(edit self, edit tx: Tx, mod: Name) { @outboxes.cut_off(edi
 pub fn Broker.report_size(self) -> Int { @tally.report_size() }
 
 pub fn Broker.mark_stuck(edit self, mod: Name) { @outboxes.mark_stuck(mod) }
-
-fn Broker.observer_count(self, topic: Name) -> Int { @topics.get(topic)?.observers.size else 0 }
 
 fn Broker.is_stale(self, topic: Name) -> Bool { @topics.get(topic)?.lineup.is_stale == true }
 
@@ -469,12 +469,20 @@ fn Broker.pass_on(edit self, edit tx: Tx, id: Int) {
   event = @open_events.at(id)
   editor = event.passage.current_editor() else return @settle(edit tx, event.outcome())
   deadline = event.passage.deadline
-  @debts.record(event, @observer_count(event.topic))
+  debt = debts.debt_of(event.passage.value)
   @tell(edit tx, editor, :turn(event.turn()))
+  @set_debt(id, debt)
 
   if deadline < @next_deadline() { tx.wake_all(deadline_moved_up) }
   @deadlines.push((deadline, id))
   @drop_old_deadlines()
+}
+
+fn Broker.set_debt(edit self, id: Int, debt: Debt) {
+  edit event = @open_events.at_to_edit(id)
+  observers = @topics.get(event.topic)?.observers.size else 0
+  @debts.update(event.topic, observers, from: event.debt, to: debt)
+  event.debt = debt
 }
 
 // Nothing can be taken from the middle of the queue, so it's rebuilt once most of it is out of
@@ -549,8 +557,8 @@ fn Broker.settle(edit self, edit tx: Tx, outcome: Outcome) {
     topic == outcome.topic and changes == outcome.trail
   }
 
+  @set_debt(outcome.event, Debt {})
   @open_events.remove(outcome.event)
-  @debts.clear(outcome.event, outcome.topic, @observer_count(outcome.topic))
   @drop_old_deadlines()
   @open_counts.at_to_edit(outcome.publisher) -= 1
   if @open_counts.at(outcome.publisher) == 0 { @open_counts.remove(outcome.publisher) }
@@ -580,6 +588,9 @@ fn Broker.announce(edit self, edit tx: Tx, topic: Name, others: [Name], message:
   var receivers = Set.of(others)
   if @topics.get(topic) is some(found) { receivers.add_all(found.observers) }
 
-  line = Frozen.of(message.line())
+  // With its spare capacity, an outcome could take more memory than its event gives back.
+  var text = message.line()
+  text.shrink_to_fit()
+  line = Frozen.of(text)
   for mod in receivers { @outboxes.send(edit tx, mod, line) }
 }

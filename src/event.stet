@@ -1,11 +1,29 @@
 // A published event, and the messages that tell mods about it.
+import ./debts { Debt }
 import ./name { Name }
 import ./passage { Passage }
 import ./protocol { Outcome, PastTurn, Turn }
 import ./trail { FieldName, replayed }
 
-// The passage is boxed so that the table of open events takes little more memory when it doubles.
-pub data Event { id: Int, topic: Name, publisher: Name, passage: Box<Passage> }
+pub data Event {
+  id: Int,
+  topic: Name,
+  publisher: Name,
+  passage: Box<Passage>,  // It's boxed, so the table of events takes little more when it doubles.
+  debt: Debt = Debt {},
+  last_turn: Frozen<Text>? = none,
+}
+
+// Editors that are shown the same fields share one line, so a turn that follows a late or departed
+// editor's takes no more than its place in an outbox.
+pub fn Event.share_turn(edit self, take line: Text) -> Frozen<Text> {
+  claim result.value == old line
+
+  if @last_turn is some(last) and last.value == line { return last }
+  shared = Frozen.of(line)
+  @last_turn = shared
+  shared
+}
 
 // What the current editor is shown.
 pub fn Event.turn(self) -> Turn {

@@ -140,9 +140,4 @@ pub fn parse_request(line: [u8]) -> Request {
   json.decode_strict<Request>(compact)
 }
 
-// A line may wait in an outbox, so it has no spare capacity.
-pub fn Message.line(self) -> Text {
-  var line = json.encode(self) + "\n"
-  line.shrink_to_fit()
-  line
-}
+pub fn Message.line(self) -> Text { json.encode(self) + "\n" }
