@@ -23,8 +23,6 @@ const max_event_size = 64 << 10
 const max_changes = 4096
 const max_trail_size = 1 << 20
 
-const ok_line: Text = Message.ok.line()
-
 // Wakes when `next_deadline` has become earlier.
 pub const deadline_moved_up: tasks.Notify = tasks.Notify.new()
 
@@ -221,10 +219,10 @@ pub fn Broker.tell(edit self, edit tx: Tx, mod: Name, message: Message) {
     receiver == mod and line.value == message.line()
   }
 
-  line = match message {
-    :ok => Frozen.of(ok_line)
-    :turn(turn) => @open_events.at_to_edit(turn.event).share_turn(message.line())
-    else => Frozen.of(message.line())
+  line = if message is :turn(turn) {
+    @open_events.at_to_edit(turn.event).share_turn(message.line())
+  } else {
+    Frozen.of(message.line())
   }
 
   @outboxes.send(edit tx, mod, line)
