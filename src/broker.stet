@@ -7,7 +7,7 @@ import ./debts { Debt, Debts }
 import ./event { Event }
 import ./name { Name }
 import ./order { Editor, Lineup }
-import ./outbox { Outboxes }
+import ./outbox { Batch, Outboxes }
 import ./passage { Answer, AnswerError, Passage }
 import ./protocol {
   Message, Outcome, Publish, Published, Refusal, Report, Request, Subscribe, Subscribed,
@@ -228,7 +228,7 @@ pub fn Broker.tell(edit self, edit tx: Tx, mod: Name, message: Message) {
   @outboxes.send(edit tx, mod, line)
 }
 
-pub fn Broker.take_batch(edit self, mod: Name, size: Size) -> Frozen<List<u8>> {
+pub fn Broker.take_batch(edit self, mod: Name, size: Size) -> Batch {
   @outboxes.take_batch(mod, size)
 }
 

@@ -13,7 +13,7 @@ fn join(mod: Name) {
 
 fn receive(mod: Name) -> List<Message> {
   batch = shared_state.change(Bus, (bus, _) => bus.take_batch(mod, 1 << 30))
-  batch.value.utf8_lossy().lines().map(line => json.decode<Message>(line))
+  batch.bytes().utf8_lossy().lines().map(line => json.decode<Message>(line))
 }
 
 fn send(mod: Name, request: Request) {

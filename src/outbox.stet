@@ -97,24 +97,42 @@ pub fn Outboxes.mark_stuck(edit self, mod: Name) { @by_mod.at_to_edit(mod).is_st
 
 pub fn Outboxes.is_cut_off(self, mod: Name) -> Bool { @by_mod.at(mod).is_cut_off }
 
-// Takes the next `size` bytes at most, which may end partway through a line. Every writer holds its
-// batch at once, so none may have a copy of a long line. A batch is frozen because only then does
-// it count as the broker's memory, and not its connection's.
-pub fn Outboxes.take_batch(edit self, mod: Name, size: Size) -> Frozen<List<u8>> {
-  claim result.value.size <= size
+// What a writer sends in one go. Every writer holds one at once, so a long line is never copied.
+// Short ones are joined in a Frozen, since only then do they count as the broker's memory.
+pub type Batch { text: Frozen<Text>, start: Int, end: Int }
+
+pub fn Batch.bytes(self) -> [u8] { @text.value.bytes[@start..@end] }
+
+// Takes up to `size` bytes, which are either whole lines or part of one.
+pub fn Outboxes.take_batch(edit self, mod: Name, size: Size) -> Batch {
+  claim result.end - result.start <= size
 
   edit outbox = @by_mod.at_to_edit(mod)
-  var batch = List<u8>()
-  batch.reserve_exact(min(size, outbox.backlog))
-  while batch.size < size and outbox.queue.first() is some(queued) {
-    line = queued.line.value.bytes
-    end = min(line.size, outbox.taken + size - batch.size)
-    batch.extend(line[outbox.taken..end])
-    outbox.taken = if end < line.size { end } else { 0 }
-    if outbox.taken == 0 { outbox.queue.pop_front() }
+  can_join = outbox.taken == 0 and outbox.queue.size() != 1 and outbox.next_line_fits(size)
+  batch = if can_join { outbox.take_lines(size) } else { outbox.take_part_of_line(size) }
+  outbox.backlog -= batch.end - batch.start
+  outbox.is_stuck = false
+  batch
+}
+
+fn Outbox.next_line_fits(self, size: Int) -> Bool {
+  @queue.first() is some(next) and next.line.value.size <= size
+}
+
+fn Outbox.take_lines(edit self, size: Size) -> Batch {
+  var text = ""
+  text.reserve(min(size, @backlog))
+  while @next_line_fits(size - text.size) and @queue.pop_front() is some(queued) {
+    text.add(queued.line.value)
   }
 
-  outbox.backlog -= batch.size
-  outbox.is_stuck = false
-  Frozen.of(batch)
+  Batch { start: 0, end: text.size, text: Frozen.of(text) }
+}
+
+fn Outbox.take_part_of_line(edit self, size: Size) -> Batch {
+  text = @queue.first()?.line else Frozen.of("")
+  batch = Batch { text, start: @taken, end: min(@taken + size, text.value.size) }
+  @taken = if batch.end < text.value.size { batch.end } else { 0 }
+  if @taken == 0 { @queue.pop_front() }
+  batch
 }

@@ -11,7 +11,7 @@ fn Outboxes.send_to_hud(edit self, line: Text) {
 }
 
 fn Outboxes.take_from_hud(edit self, size: Size) -> Text {
-  @take_batch("hud", size).value.utf8_lossy()
+  @take_batch("hud", size).bytes().utf8_lossy()
 }
 
 fn Outboxes.check_after(edit self, time: Duration) {
@@ -37,8 +37,12 @@ test "batches of any size add up to the lines, and to whole ones if the mod is c
   is_cut_off: Bool,
 ) {
   var outboxes = outboxes_with(lines.map(line => copy line)), taken = List<u8>(), tx = Tx.for_test()
-  for size in sizes { taken.extend(outboxes.take_batch("hud", size).value) }
-  expect taken.size == min(sizes.sum(), lines.sum(line => line.size))
+  for size in sizes {
+    has_lines = outboxes.has_lines("hud")
+    batch = outboxes.take_batch("hud", size)
+    expect batch.bytes().size <= size and batch.bytes().is_empty() == not has_lines
+    taken.extend(batch.bytes())
+  }
 
   var wanted = ""
   for line in lines {
@@ -46,8 +50,8 @@ test "batches of any size add up to the lines, and to whole ones if the mod is c
   }
 
   if is_cut_off { outboxes.cut_off(edit tx, "hud") }
-  taken.extend(outboxes.take_batch("hud", 1 << 20).value)
-  expect taken == wanted.bytes and not outboxes.has_lines("hud")
+  while outboxes.has_lines("hud") { taken.extend(outboxes.take_batch("hud", 1 << 20).bytes()) }
+  expect taken == wanted.bytes and outboxes.by_mod.at("hud").backlog == 0
 }
 
 test "a mod is cut off only if its backlog is both over 16 MiB and over 5 s old" {

@@ -97,7 +97,7 @@ fn write_outbox(socket: net.ConnId, mod: Name) {
 
     // Returning cancels the reader. If the mod has closed, that still has its last requests to
     // carry out, and then ends by itself.
-    if as_cleanup(() => write_batch(socket, mod, batch.value)) is :sent | :closed { continue }
+    if as_cleanup(() => write_batch(socket, mod, batch.bytes())) is :sent | :closed { continue }
 
     // This may be the middle of a line, so no goodbye can follow.
     return Net.shutdown(socket)
