@@ -19,6 +19,7 @@ None.
 13. A refused `subscribe` leaves the mod's priority as it was.
 14. Every whole request that reaches the broker before my mod closes its connection is handled, in order, as if it had stayed.
 15. My editor's priority gives way only to one that's at least as far from 0.
+16. When memory is short, deadlines still fire, every accepted event gets its outcome, and a mod that's up to date keeps its connection and gets its messages.
 
 ## Other rules
 - Declarations belong to one topic, and may name mods that are absent. If one editor precedes an absent mod and another follows it, they run in that order, and a circle through it is refused.
@@ -35,7 +36,8 @@ None.
 - Setting or adjusting a field to an equal value, such as 1 for 1.0, or removing an absent one, isn't a change, and so discards nothing. An amendment with no changes is a pass.
 - A change that discards overwrites each earlier change to that field in the event, back to and including the last that discarded. Their conflicts are sent in the order that those changes were made. Canceled events don't count.
 - A cancel is final: no later editor can undo it.
-- When memory is full, the mod with the most unread pays, even if it's reading.
+- `out_of_memory` comes before any other reason for a refusal.
+- A mod that's dropped as `too_slow`, or at a shutdown, may have requests that are never carried out.
 - Conflict counts outlast the mods' connections. The broker remembers the 4096 pairs that clashed most recently, and 16 fields for each.
 - An unknown member in a request is a bad request.
 - A mod may be silent forever once it has said hello. It's dropped if a write to it is blocked for 30 s, or if it's silent for 60 s before its hello or partway through a line.

@@ -73,11 +73,26 @@ A mod that closes its connection has every whole request that reached the broker
 | 256 editors of a topic | `too_many_editors` |
 | 1024 subscriptions for a mod | `too_many_subscriptions` |
 | 1024 unsettled events for a publisher | `too_many_events` |
-| 70% of the machine's memory, or of `STET_MEMORY` if that's set, as in `STET_MEMORY=1G` | `out_of_memory` |
 | Unread messages that are both over 16 MiB and over 5 s old, checked every second | `too_slow` |
-| 72% of that memory, for the mod with the most unread, if that's over 64 KiB | `too_slow` |
+| Memory, as [below](#when-memory-is-short) | `out_of_memory` or `too_slow` |
 
 NOTES.md ends with two known limits: the largest topic pauses the others, and too many fights hide each other.
+
+## When memory is short
+
+The broker may use the machine's memory, or `STET_MEMORY` if that's set, as in `STET_MEMORY=1G`. It's tested down to 64M, which holds about 28,000 small open events and 128 connections.
+
+It refuses new work early, so that it can finish what it has accepted. It counts as *used* all that it holds, 6 MiB of working room, and 128 bytes for each message that its open events may yet send. So an event takes more if its topic has many editors or observers.
+
+| Used | What happens |
+|-|-|
+| Over 56% | A `publish`, a `subscribe` or a `report` is refused as `out_of_memory`. A report's own size counts, and it also needs four times that free below 64%. |
+| Over 60% | So is an `amend`, or a `cancel` whose `reason` is over 256 bytes. The editor may answer again within the same deadline. |
+| Over 64% | After a refusal or an `unsubscribe`, a mod that's behind isn't read from until it catches up. If it's stuck, it's dropped as `too_slow`. |
+
+A mod is *behind* if over 64 KiB or 256 messages are waiting for it in the broker. It's *stuck* if its socket has also taken nothing for 1 s. Before a request is refused, the mod with the most unread is dropped as `too_slow` if it's stuck, and then the next, until there's room. So for a second after mods stop reading, or while a slow one catches up, new work may be refused.
+
+Deadlines, outcomes, a `pass` and a short `cancel` never depend on there being room. As a last resort, if what the broker really holds passes 72%, it drops the mods that are behind, from the furthest, even if they're reading.
 
 ## Giving a priority
 
@@ -144,9 +159,11 @@ Only tested:
 - Who is on a topic's list of observers, and whether an editor has left since an event was published.
 - That the timer runs, so that a late, departed or stuck mod holds nobody up past its deadline.
 - Which pair is forgotten first, which fields are remembered, and the `report`.
-- That unread messages and ended turns can't use up the memory that other mods need.
+- That when memory is short, deadlines still fire, every accepted event gets its outcome, and a mod that reads keeps its connection and its messages. The sizes that the broker allows for are measured estimates.
 - The limits, the goodbyes, and that a request doesn't copy the state of other mods, topics and events.
 
-REVIEWS.md has three bugs that these tests miss. When memory is short, deadlines can stall, and mods that are up to date can be disconnected.
+The tests compare every message that the broker sends with those of a plain model, src/model.tests. They also run the server on a simulated network and clock, and run the built program at its largest sizes, and with drawn mixes of mods that fill its memory.
 
-The tests compare every message that the broker sends with those of a plain model, src/model.tests. They also run the server on a simulated network and clock, and run the built program at its largest sizes.
+The scripts in slow/ take minutes, so `stet test --scripts` leaves them out. To run one after `stet build`:
+
+    PROGRAM=tmp/main PORT=7400 stet run slow/overload.stet

@@ -1,5 +1,7 @@
 # Reviews
 
+Bugs 1 to 4 below have been fixed, and so has the cap that a following mod could undo. The scripts in test/ have their inputs.
+
 ## 2027-01-08, at b14cf1f
 
 Two bugs, both seen on the built program. I found none in ordering, priorities, late answers, arithmetic, trails or conflict counts.
