@@ -45,6 +45,7 @@ fn fill_and_crash(port: net.Port, deadline: Duration) -> List<Publisher> {
 
 fn check_outcomes(take publishers: List<Publisher>, due: Duration) {
   check_in_time(due, () => tasks.each(edit publishers, (_, publisher) => {
+    publisher.mod.connection.idle_timeout = forever
     for _ in 0..publisher.accepted { _ = publisher.mod.next("outcome") }
   }))
 }
