@@ -44,4 +44,4 @@ None.
 - A mod is out of its topics as soon as the broker stops reading from it. It keeps its name for up to 5 s more, while its last messages are written. If it doesn't read them by then, its last line may be cut short, with no goodbye.
 - A shutdown drops unsettled events, and event numbers start again from 1.
 - Known limit: if more than 4096 pairs fight in rotation, each is forgotten before its third event, and none is reported.
-- Known limit: the largest topic pauses the others. With 256 editors that each name 128 mods, a `subscribe` stops the broker for about 40 ms, and for 11 s if they all send one at once. A `publish` that places the editors afresh costs as much as a `subscribe`. Deadlines run meanwhile.
+- Known limit: the largest topic pauses the others. With 256 editors that each name 128 mods, a `subscribe` stops the broker for about 40 ms, and for 11 s if they all send one at once. It can take twice that if one has a negative priority. A `publish` that places the editors afresh costs as much as a `subscribe`. Deadlines run meanwhile.

@@ -110,7 +110,8 @@ fn ranked(take editors: List<Frozen<Editor>>) -> List<Frozen<Editor>> {
   claim is_permutation(result, old editors)
   claim if none_overrules(result, result) { is_by_priority(result) }
 
-  moved = moved_priorities(editors)
+  // With no negative priority, editors only move up, and `arrange` does that in half the time.
+  moved = if editors.any(one => one.priority < 0) { moved_priorities(editors) } else { Map() }
   editors.sort_by(editor => {
     runs_at = moved.get(editor.name) else editor.priority
     (-runs_at, -editor.priority, editor.name[..])
