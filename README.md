@@ -76,7 +76,13 @@ A mod that closes its connection has every whole request that reached the broker
 | Unread messages that are both over 16 MiB and over 5 s old, checked every second | `too_slow` |
 | Memory, as [below](#when-memory-is-short) | `out_of_memory` or `too_slow` |
 
-NOTES.md ends with two known limits: the largest topic pauses the others, and too many fights hide each other.
+## Known limits
+
+- **A cap can be refused.** A `max` is refused on a value of 10^15 or more, so the hit goes out uncapped unless its editor answers again, such as with a `set`. The same goes for a cap that's refused as `out_of_memory`.
+- **Open events go with a name.** A mod that takes a departed publisher's name inherits its open events, and their outcomes. They count toward its 1024 unsettled events.
+- **Too many fights hide each other.** The broker remembers the 4096 pairs of mods that clashed most recently. If more than that fight in rotation, each is forgotten before its third event, and none is reported.
+- **The largest topic pauses the others.** With 256 editors that each name 128 mods, a `subscribe` stops the broker for about 40 ms, and for 11 s if they all send one at once. It can take twice that if one has a negative priority. A `publish` costs as much if it has to place the editors afresh after one has left. Deadlines run meanwhile.
+- **Many editors of many topics are slow to join, and pause the others when they leave.** 256 editors took 14 s to join 200 topics, and held up another mod's request for 0.5 s when they all left.
 
 ## When memory is short
 
