@@ -1,85 +1,39 @@
-// These tests run the real main on a simulated network and clock. Each connection is named after
-// the mod that uses it.
+// These tests run the real main on a simulated network and clock.
 import json
 import tasks
-import server/scenarios { checkpoint, close, send_sigterm, wait, write_bytes, write_bytes_until }
-import ./protocol { Message, Outcome }
+import server/scenarios { checkpoint, close, send_sigterm, wait, write_bytes }
 import ./trail
-
-const ok = `{"type":"ok"}`
-const observe_hits = `{"type":"subscribe","topic":"hit","role":"observer"}`
-const publish_hit = `{"type":"publish","topic":"hit","fields":{"damage":10},"deadline_ms":5000}`
-const published = `{"type":"published","event":1}`
-const pass = `{"type":"pass","event":1}`
+import ./scenes/mods {
+  conflicts_in_report, conflicts_sent_to, exchange, expect_bad_request, join, join_editor,
+  join_observer, only_outcome, play, receive, result_seen_by, send, start_event, start_hit,
+  steps_of, write_without_waiting,
+}
+import ./scenes/wire {
+  amend, cancel, edit_hits, goodbye, hello, large_hit, observe_hits, ok, pass, priority, publish,
+  published, refused, refused_as_circular, refused_for, report, set_damage, subscribe, subscribed,
+  turn, unsubscribe,
+}
 
 fn with_server(scenario: fn()) {
   scenarios.run(main, settings: ["--listen", "127.0.0.1:8090"], scenario)
 }
 
-// Returns the lines that arrive after writing `text`. It takes about 100 ms of simulated time.
-fn exchange(mod: Str, text: Str) -> List<Text> {
-  received = write_bytes(mod, text, 100ms).bytes().utf8_lossy()
-  received.lines().map(line => copy line)
+type Ending = closes | bad_line | long_line | falls_behind
+
+// Sends a mod outcomes of 120 KB each, which it leaves unread.
+fn leave_unread(mod: Str, outcome_count: Int) {
+  expect send(mod, subscribe("noise", "observer")).last()?.contains("subscribed") == true
+  join("noisy")
+  for _ in 0..outcome_count {
+    _ = send("noisy", publish(large_hit(60_000), topic: "noise"))
+  }
 }
 
-fn send(mod: Str, line: Str) -> List<Text> { exchange(mod, "{line}\n") }
-
-fn receive(mod: Str) -> List<Text> { exchange(mod, "") }
-
-fn hello(mod: Str) -> Text { `{"type":"hello","name":"` + mod + `"}` }
-
-fn join(mod: Str) { expect send(mod, hello(mod)) == [ok] }
-
-// A declaration is written as more members, such as `,"before":["armor"]`.
-fn edit_hits(declaration: Str = "") -> Text {
-  `{"type":"subscribe","topic":"hit","role":"editor"` + declaration + `}`
-}
-
-fn subscribed(editors: List<Text>) -> Text {
-  `{"type":"subscribed","topic":"hit","editors":` + json.encode(editors) + `}`
-}
-
-fn refused(reason: Str) -> Text { `{"type":"refused","reason":"` + reason + `"}` }
-
-fn goodbye(reason: Str) -> Text { `{"type":"goodbye","reason":"` + reason + `"}` }
-
-fn join_editor(mod: Str, declaration: Str = "") {
-  join(mod)
-  expect send(mod, edit_hits(declaration)) is [reply] and reply.contains("subscribed")
-}
-
-fn join_observer(mod: Str) {
-  join(mod)
-  expect send(mod, observe_hits) is [reply] and reply.contains("subscribed")
-}
-
-// Has the mod "game" publish event 1, a hit for 10 that each editor has 5 s to answer.
-fn start_hit() {
+// Publishes events of 60 KB, all at once.
+fn publish_burst(count: Int) {
+  line = publish(large_hit(60_000), deadline_ms: 60_000)
   join("game")
-  expect send("game", publish_hit) == [published]
-}
-
-fn set_damage(damage: Int) -> Text {
-  `{"type":"amend","event":1,"set":{"damage":` + "{damage}" + `}}`
-}
-
-fn turn(damage: Int) -> Text {
-  `{"type":"turn","event":1,"topic":"hit","publisher":"game","fields":{"damage":`
-    + "{damage}"
-    + `},"deadline_ms":5000}`
-}
-
-fn only_outcome(lines: [Text]) -> Outcome {
-  expect lines.size == 1
-  :outcome(outcome) = json.decode<Message>(lines[0]) else panic("that isn't an outcome")
-  outcome
-}
-
-// Returns the fields and the turns of the outcome that a mod has been sent.
-fn result_seen_by(mod: Str) -> Text {
-  outcome = only_outcome(receive(mod))
-  turns = outcome.turns.map(past => "{past.editor} {past.verdict.name}").join(", ")
-  "{json.encode(outcome.fields)} {turns}"
+  _ = exchange("game", "{line}\n".repeat(count))
 }
 
 test "a name is held until its connection ends" with scenarios {
@@ -87,8 +41,8 @@ test "a name is held until its connection ends" with scenarios {
     join("armor")
     wait(5m)
     expect send("armor", hello("sword")) == [refused("already_named")]
-    expect send("other", hello("armor")) == [`{"type":"goodbye","reason":"name_taken"}`]
-    expect send("third", hello("armor")) == [`{"type":"goodbye","reason":"name_taken"}`]
+    expect send("other", hello("armor")) == [goodbye("name_taken")]
+    expect send("third", hello("armor")) == [goodbye("name_taken")]
 
     close("armor")
     wait(1s)
@@ -105,18 +59,15 @@ test "of mods that ask for one name at once, one gets it" with scenarios {
 
 test "a bad line is explained, and closes the connection" with scenarios {
   with_server(() => {
-    line = each("hello", "", "[]", `{"type":"dance"}`, hello("Armor"), observe_hits)
-    reply = write_bytes("armor", "{line}\n", 1s)
-    expect reply.bytes().starts_with(`{"type":"goodbye","reason":"bad_request","detail":"`)
-    expect reply.is_closed()
+    line = each("hello", "", "[]", `{"type":"dance"}`, hello("Armor"), observe_hits())
+    expect_bad_request("armor", line)
   })
 }
 
 test "a line over 64 KiB closes the connection" with scenarios {
   with_server(() => {
     expect send("armor", hello("armor").pad_end(65_536)) == [ok]
-    expect send("sword", hello("sword").pad_end(65_537))
-      == [`{"type":"goodbye","reason":"line_too_long"}`]
+    expect send("sword", hello("sword").pad_end(65_537)) == [goodbye("line_too_long")]
   })
 }
 
@@ -143,7 +94,7 @@ test "a shutdown says goodbye, and doesn't wait for an idle mod" with scenarios 
     send_sigterm()
     expect since.exit_codes() == [0]
     expect checkpoint().at - since.at < 1000
-    expect receive("armor") == [`{"type":"goodbye","reason":"shutting_down"}`]
+    expect receive("armor") == [goodbye("shutting_down")]
   })
 }
 
@@ -153,7 +104,7 @@ test "a circular declaration is refused, and the one before it still stands" wit
     expect send("armor", edit_hits(`,"after":["fire"]`)) == [subscribed(["armor"])]
     expect send("sword", edit_hits(`,"before":["fire"]`)) == [subscribed(["sword", "armor"])]
     expect send("sword", edit_hits(`,"before":["fire"],"after":["armor"]`))
-      == [`{"type":"refused","reason":"circular","circle":["sword","armor"]}`]
+      == [refused_as_circular(["sword", "armor"])]
     expect send("fire", edit_hits()) == [subscribed(["sword", "fire", "armor"])]
   })
 }
@@ -178,8 +129,7 @@ test "a declaration ends when its mod unsubscribes or disconnects" with scenario
       close("armor")
       wait(1s)
     } else {
-      unsubscribe = `{"type":"unsubscribe","topic":"hit","role":"editor"}`
-      for _ in 0..2 { expect send("armor", unsubscribe) == [ok] }
+      for _ in 0..2 { expect send("armor", unsubscribe("hit", "editor")) == [ok] }
     }
 
     expect send("sword", edit_hits(`,"before":["armor"]`)) == [subscribed(["sword"])]
@@ -192,10 +142,10 @@ test "a declaration that would have no effect is a bad request" with scenarios {
     line = each(
       edit_hits(`,"befor":["sword"]`),
       edit_hits(`,"before":["Sword"]`),
-      edit_hits(`,"before":["sword"]`).replace("editor", "observer"),
+      subscribe("hit", "observer", `,"before":["sword"]`),
     )
 
-    expect send("armor", line) is [reply] and reply.contains("bad_request")
+    expect_bad_request("armor", line)
   })
 }
 
@@ -205,11 +155,11 @@ test "a declaration can name 64 mods on each side, and no more" with scenarios {
     (before_count, after_count) = each((64, 64), (65, 0), (0, 65))
     before = json.encode(List.filled_by(before_count, i => "later-{i}"))
     after = json.encode(List.filled_by(after_count, i => "earlier-{i}"))
-    replies = send("armor", edit_hits(",\"before\":{before},\"after\":{after}"))
+    line = edit_hits(",\"before\":{before},\"after\":{after}")
     if before_count == 64 {
-      expect replies == [subscribed(["armor"])]
+      expect send("armor", line) == [subscribed(["armor"])]
     } else {
-      expect replies is [reply] and reply.contains("bad_request") and reply.contains("more than 64")
+      expect_bad_request("armor", line, detail: "more than 64")
     }
   })
 }
@@ -243,8 +193,8 @@ test "a trail tells a field that's null from one that was added or removed" with
   with_server(() => {
     for mod in ["armor", "sword"] { join_editor(mod) }
     start_hit()
-    _ = send("armor", `{"type":"amend","event":1,"set":{"fire":null,"damage":null}}`)
-    _ = send("sword", `{"type":"amend","event":1,"remove":["damage"]}`)
+    _ = send("armor", amend(`"set":{"fire":null,"damage":null}`))
+    _ = send("sword", amend(`"remove":["damage"]`))
 
     trail = [
       `"original":{"damage":10},"fields":{"fire":null},"trail":[`,
@@ -262,7 +212,7 @@ test "a canceled event skips later editors, and observers see who canceled it" w
     join_observer("hud")
     start_hit()
     _ = send("armor", set_damage(5))
-    expect send("parry", `{"type":"cancel","event":1,"reason":"blocked"}`) == [turn(5), ok]
+    expect send("parry", cancel(reason: "blocked")) == [turn(5), ok]
 
     outcome = only_outcome(receive("hud"))
     expect outcome.canceled?.editor == "parry" and outcome.canceled?.reason == "blocked"
@@ -275,9 +225,9 @@ test "an event with no editors settles at once, and reaches only its own topic" 
   with_server(() => {
     join_observer("game")
     join("shop")
-    _ = send("shop", observe_hits.replace("hit", "price"))
-    lines = send("game", publish_hit)
-    expect lines[0] == published and only_outcome(lines[1..]).trail.is_empty()
+    _ = send("shop", subscribe("price", "observer"))
+    lines = send("game", publish())
+    expect lines[0] == published() and only_outcome(lines[1..]).trail.is_empty()
     expect receive("shop").is_empty()
   })
 }
@@ -289,7 +239,7 @@ test "an event keeps the order that stood when it was published" with scenarios 
     join_editor("fire")
     expect send("sword", edit_hits(`,"before":["armor"]`))
       == [subscribed(["sword", "armor", "fire"])]
-    for mod in ["armor", "sword"] { expect send(mod, pass) == [turn(10), ok] }
+    for mod in ["armor", "sword"] { expect send(mod, pass()) == [turn(10), ok] }
     expect result_seen_by("game") == `{"damage":10} armor passed, sword passed`
   })
 }
@@ -297,7 +247,7 @@ test "an event keeps the order that stood when it was published" with scenarios 
 test "values keep their digits, and can't break a line" with scenarios {
   with_server(() => {
     join("game")
-    lines = send("game", publish_hit.replace("10", "[\r1.0,\r9007199254740993, null]"))
+    lines = send("game", publish("\{\"damage\":[\r1.0,\r9007199254740993, null]}"))
     expect lines[1].contains(`"fields":{"damage":[1.0,9007199254740993,null]}`)
   })
 }
@@ -306,29 +256,16 @@ test "a request that is ambiguous or out of range is a bad request" with scenari
   with_server(() => {
     join("game")
     line = each(
-      publish_hit.replace("5000", "0"),
-      publish_hit.replace("5000", "60001"),
-      publish_hit.replace("damage", ""),
-      publish_hit.replace("10", `10,"damage":11`),
-      publish_hit.replace("10", "[".repeat(31) + "]".repeat(31)),
-      `{"type":"amend","event":1,"set":{"damage":1},"remove":["damage"]}`,
+      publish(deadline_ms: 0),
+      publish(deadline_ms: 60_001),
+      publish(`{"":10}`),
+      publish(`{"damage":10,"damage":11}`),
+      publish(`{"damage":` + "[".repeat(31) + "]".repeat(31) + `}`),
+      amend(`"set":{"damage":1},"remove":["damage"]`),
     )
 
-    expect send("game", line) is [reply] and reply.contains("bad_request")
+    expect_bad_request("game", line)
   })
-}
-
-fn publish(fields: Str, deadline_ms: Int = 5000) -> Text {
-  `{"type":"publish","topic":"hit","fields":` + fields + ",\"deadline_ms\":{deadline_ms}}"
-}
-
-// An amendment is written as more members, such as `"set":{"hp":1}`.
-fn amend(members: Str, event: Int = 1) -> Text {
-  "\{\"type\":\"amend\",\"event\":{event},{members}}"
-}
-
-fn refused_for(reason: Str, field: Str) -> Text {
-  `{"type":"refused","reason":"` + reason + `","field":"` + field + `"}`
 }
 
 test "adjustments stack, and the trail says what each did" with scenarios {
@@ -337,8 +274,7 @@ test "adjustments stack, and the trail says what each did" with scenarios {
     join("game")
     _ = send("game", publish(`{"price":100}`))
     expect send("barter", amend(`"adjust":{"price":{"times":0.9}}`)).last() == ok
-    expect send("tax", amend(`"adjust":{"price":{"plus":5}}`))
-      == [turn(90).replace("damage", "price"), ok]
+    expect send("tax", amend(`"adjust":{"price":{"plus":5}}`)) == [turn(90, "price"), ok]
 
     outcome = [
       `{"type":"outcome","event":1,"topic":"hit","publisher":"game",`,
@@ -424,9 +360,7 @@ test "a malformed adjustment, or a field that's amended in two ways, is a bad re
       `"remove":["hp"],"adjust":{"hp":{"plus":1}}`,
     )
 
-    reply = write_bytes("armor", amend(members) + "\n", 1s)
-    expect reply.bytes().starts_with(`{"type":"goodbye","reason":"bad_request","detail":"`)
-    expect reply.is_closed()
+    expect_bad_request("armor", amend(members))
   })
 }
 
@@ -449,7 +383,7 @@ test "a short deadline isn't held up by an earlier event's long one" with scenar
   with_server(() => {
     join_editor("armor")
     start_hit()
-    _ = send("game", publish_hit.replace("5000", "500"))
+    _ = send("game", publish(deadline_ms: 500))
     wait(500ms)
     expect only_outcome(receive("game")).event == 2
     wait(5s)
@@ -477,29 +411,18 @@ test "an editor that leaves loses its turn at once, even if it comes back" with 
   with_server(() => {
     for mod in ["armor", "fire", "sword"] { join_editor(mod) }
     start_hit()
-    expect send("fire", `{"type":"unsubscribe","topic":"hit","role":"editor"}`) == [ok]
+    expect send("fire", unsubscribe("hit", "editor")) == [ok]
     _ = send("fire", edit_hits())
 
     // Neither of these is the subscription that gave sword its turn.
-    _ = send("sword", `{"type":"unsubscribe","topic":"hit","role":"observer"}`)
-    _ = send("sword", `{"type":"unsubscribe","topic":"price","role":"editor"}`)
+    _ = send("sword", unsubscribe("hit", "observer"))
+    _ = send("sword", unsubscribe("price", "editor"))
 
     close("armor")
     wait(100ms)
-    expect send("sword", pass) == [turn(10), ok]
+    expect send("sword", pass()) == [turn(10), ok]
     expect result_seen_by("game") == `{"damage":10} armor left, fire left, sword passed`
   })
-}
-
-// It reads just the 64 KiB that have already arrived, so a longer backlog stays blocked.
-fn write_without_waiting(mod: Str, text: Str) { _ = write_bytes_until(mod, text, 0s, _ => true) }
-
-// Sends a mod outcomes of 120 KB each, which it leaves unread.
-fn leave_unread(mod: Str, outcome_count: Int) {
-  expect send(mod, observe_hits.replace("hit", "noise")).last()?.contains("subscribed") == true
-  large = publish_hit.replace("hit", "noise").replace("10", json.quote("x".repeat(60_000)))
-  join("noisy")
-  for _ in 0..outcome_count { _ = send("noisy", large) }
 }
 
 test "an editor that's dropped loses its turn at once, though it has messages unread"
@@ -513,14 +436,12 @@ test "an editor that's dropped loses its turn at once, though it has messages un
   })
 }
 
-type Ending = closes | bad_line | long_line | falls_behind
-
 test "however a connection ends, its mod is out of its topics at once" with scenarios {
   with_server(() => {
     ending = each(Ending.all)
     for mod in ["armor", "sword"] { join_editor(mod) }
     join("game")
-    expect send("game", publish_hit.replace("5000", "60000")) == [published]
+    expect send("game", publish(deadline_ms: 60_000)) == [published()]
 
     leave_unread("armor", if ending == :falls_behind { 150 } else { each(0, 4) })
     match ending {
@@ -531,7 +452,7 @@ test "however a connection ends, its mod is out of its topics at once" with scen
     }
 
     wait(1s)
-    expect send("sword", pass).last() == ok
+    expect send("sword", pass()).last() == ok
     expect result_seen_by("game") == `{"damage":10} armor left, sword passed`
     expect send("sword", edit_hits()) == [subscribed(["sword"])]
   })
@@ -557,16 +478,11 @@ test "mods that keep overwriting are reported to each other, to observers and on
 
     // The second event is canceled, so it's the fourth that makes three.
     for id in 1..=4 {
-      expect send("hud", `{"type":"report"}`).last() == `{"type":"report","conflicts":[]}`
-      _ = send("game", publish_hit)
-      verdict = pass.replace("pass", if id == 2 { "cancel" } else { "pass" })
-      for (mod, answer) in [
-        ("armor", set_damage(5)),
-        ("sword", set_damage(20)),
-        ("ward", verdict),
-      ] {
-        expect send(mod, answer.replace(`"event":1`, "\"event\":{id}")).has(ok)
-      }
+      expect send("hud", report).last() == `{"type":"report","conflicts":[]}`
+      _ = send("game", publish())
+      expect send("armor", set_damage(5, id)).has(ok)
+      expect send("sword", set_damage(20, id)).has(ok)
+      expect send("ward", if id == 2 { cancel(id) } else { pass(id) }).has(ok)
     }
 
     members =
@@ -575,31 +491,8 @@ test "mods that keep overwriting are reported to each other, to observers and on
       expect receive(mod).last() == `{"type":"conflict",` + members + `}`
     }
 
-    expect send("ward", `{"type":"report"}`)
-      == [`{"type":"report","conflicts":[{` + members + `}]}`]
+    expect send("ward", report) == [`{"type":"report","conflicts":[{` + members + `}]}`]
   })
-}
-
-// Has "game" publish an event, and these editors amend it in turn.
-fn start_event(fields: Str, amendments: [(Str, Str)]) {
-  :published(started) = json.decode<Message>(send("game", publish(fields)).last() else "")
-    else panic("the event wasn't published")
-  for (mod, members) in amendments { expect send(mod, amend(members, started.event)).has(ok) }
-}
-
-fn play(fields: Str, amendments: [(Str, Str)]) -> Outcome {
-  start_event(fields, amendments)
-  only_outcome(receive("game"))
-}
-
-fn conflicts_in_report() -> List<Text> {
-  :report(report) = json.decode<Message>(send("game", `{"type":"report"}`).join(""))
-    else panic("that isn't a report")
-  report.conflicts.map(one => "{one.overwriter} over {one.overwritten} in {one.events}")
-}
-
-fn conflicts_sent_to(mod: Str) -> List<Text> {
-  receive(mod).filter(line => line.starts_with(`{"type":"conflict"`))
 }
 
 test "mods that build on a price don't fight, and one that fixes it overwrites them all"
@@ -676,20 +569,12 @@ test "a cap overwrites only when it replaces the result" with scenarios {
   })
 }
 
-fn priority(value: Int) -> Text { ",\"priority\":{value}" }
-
-// What each change in an outcome's trail left its field at.
-fn steps_of(outcome: Outcome) -> Text {
-  outcome.trail.map(change => change.to?.json() else "absent").join(" ")
-}
-
 test "a cap with a low priority goes last, and a new priority only affects later events"
     with scenarios {
   with_server(() => {
     join_editor("ward", priority(-100))
     for mod in ["zeal", "game"] { join(mod) }
-    expect send("zeal", edit_hits())
-      == [`{"type":"subscribed","topic":"hit","editors":["zeal","ward"]}`]
+    expect send("zeal", edit_hits()) == [subscribed(["zeal", "ward"])]
     zeal = ("zeal", `"adjust":{"damage":{"times":3}}`)
     ward = ("ward", `"adjust":{"damage":{"max":30}}`)
     expect steps_of(play(`{"damage":40}`, [zeal, ward])) == "120 30"
@@ -743,17 +628,17 @@ test "ties go by declaration and name, when mods subscribe at once in any order"
 
 test "a priority belongs to one topic, and goes when its editor leaves" with scenarios {
   with_server(() => {
-    edit_prices = edit_hits().replace("hit", "price")
+    edit_prices = subscribe("price", "editor")
     join_editor("b")
     _ = send("b", edit_prices)
     join("a")
     expect send("a", edit_hits(priority(-1))) == [subscribed(["b", "a"])]
-    expect send("a", edit_prices) == [subscribed(["a", "b"]).replace("hit", "price")]
+    expect send("a", edit_prices) == [subscribed(["a", "b"], "price")]
 
     // Observing the topic as well doesn't put it back to 0.
-    expect send("a", observe_hits) == [subscribed(["b", "a"])]
+    expect send("a", observe_hits()) == [subscribed(["b", "a"])]
     if each(true, false) {
-      expect send("a", `{"type":"unsubscribe","topic":"hit","role":"editor"}`) == [ok]
+      expect send("a", unsubscribe("hit", "editor")) == [ok]
     } else {
       close("a")
       wait(1s)
@@ -773,9 +658,9 @@ test "a declaration outranks a priority, for just as long as its editor stays" w
 
     close("a")
     wait(1s)
-    if each(false, true) { expect send("m", observe_hits) == [subscribed(["m", "z"])] }
+    if each(false, true) { expect send("m", observe_hits()) == [subscribed(["m", "z"])] }
     start_hit()
-    for mod in ["m", "z"] { expect send(mod, pass) == [turn(10), ok] }
+    for mod in ["m", "z"] { expect send(mod, pass()) == [turn(10), ok] }
     expect result_seen_by("game") == `{"damage":10} m passed, z passed`
   })
 }
@@ -791,7 +676,7 @@ test "a mod that follows a cap moves down with it, for just as long as the cap s
       ("zeal", `"adjust":{"damage":{"times":3}}`),
       ("ward", `"adjust":{"damage":{"max":30}}`),
     ])
-    expect send("hud", pass).last() == ok
+    expect send("hud", pass()).last() == ok
     expect result_seen_by("game") == `{"damage":30} zeal amended, ward amended, hud passed`
 
     close("ward")
@@ -808,7 +693,7 @@ test "a refused subscription leaves the mod's priority as it was" with scenarios
     join_editor("a")
     join_editor("b", first_priority)
     expect send("b", edit_hits(`,"priority":9,"before":["x"],"after":["x"]`))
-      == [`{"type":"refused","reason":"circular","circle":["b"]}`]
+      == [refused_as_circular(["b"])]
     join("c")
     expect send("c", edit_hits()) == [subscribed(order)]
   })
@@ -817,7 +702,7 @@ test "a refused subscription leaves the mod's priority as it was" with scenarios
 test "a priority is a whole number from -1000 to 1000, and an observer's is 0" with scenarios {
   with_server(() => {
     join("a")
-    expect send("a", edit_hits(priority(0)).replace("editor", "observer")) == [subscribed([])]
+    expect send("a", subscribe("hit", "observer", priority(0))) == [subscribed([])]
 
     (role, value) = each(
       ("editor", "1001"),
@@ -831,9 +716,7 @@ test "a priority is a whole number from -1000 to 1000, and an observer's is 0" w
       ("observer", "-1"),
     )
 
-    reply = write_bytes("a", edit_hits(`,"priority":` + value).replace("editor", role) + "\n", 1s)
-    expect reply.bytes().starts_with(`{"type":"goodbye","reason":"bad_request","detail":"`)
-    expect reply.is_closed()
+    expect_bad_request("a", subscribe("hit", role, `,"priority":` + value))
   })
 }
 
@@ -859,7 +742,7 @@ test "when editors answer and leave at once, all observers get one outcome, the 
 
 test "the requests before a bad line get their replies, in order" with scenarios {
   with_server(() => {
-    lines = send("hud", [hello("hud"), observe_hits, pass, "nonsense", pass].join("\n"))
+    lines = send("hud", [hello("hud"), observe_hits(), pass(), "nonsense", pass()].join("\n"))
     expect lines.size == 4 and lines[..3] == [ok, subscribed([]), refused("not_your_turn")]
     expect lines[3].contains("bad_request")
   })
@@ -870,9 +753,8 @@ test "an observer that stops reading delays no other mod, and can't prevent a sh
   with_server(() => {
     join_observer("stuck")
     join("game")
-    large_hit = publish_hit.replace("10", json.quote("x".repeat(20_000)))
     for id in 1..=4 {
-      expect only_outcome(send("game", large_hit)[1..]).event == id
+      expect only_outcome(send("game", publish(large_hit(20_000)))[1..]).event == id
     }
 
     since = checkpoint()
@@ -886,9 +768,8 @@ test "an editor that stops reading holds each event up for just its deadline" wi
   with_server(() => {
     join_editor("stuck")
     join("game")
-    large_hit = publish_hit.replace("10", json.quote("x".repeat(30_000)))
     for id in 1..=4 {
-      _ = send("game", large_hit)
+      _ = send("game", publish(large_hit(30_000)))
       wait(4700ms)
       expect receive("game").is_empty()
       wait(100ms)
@@ -902,12 +783,10 @@ test "a mod is dropped once a write to it has been blocked for 30 s" with scenar
   with_server(() => {
     join_observer("stuck")
     join("game")
-    for _ in 0..4 {
-      _ = send("game", publish_hit.replace("10", json.quote("x".repeat(20_000))))
-    }
+    for _ in 0..4 { _ = send("game", publish(large_hit(20_000))) }
 
     wait(25s)
-    expect send("early", hello("stuck")) == [`{"type":"goodbye","reason":"name_taken"}`]
+    expect send("early", hello("stuck")) == [goodbye("name_taken")]
     wait(10s)
     expect send("later", hello("stuck")) == [ok]
   })
@@ -920,8 +799,7 @@ test "a mod that falls too far behind is told so, after whole lines with none mi
     join("game")
 
     // Each outcome has the value twice, so 150 of them are over 16 MiB.
-    large_hit = publish_hit.replace("10", json.quote("x".repeat(60_000)))
-    for _ in 0..150 { _ = send("game", large_hit) }
+    for _ in 0..150 { _ = send("game", publish(large_hit(60_000))) }
 
     lines = receive("slow")
     expect lines.last() == goodbye("too_slow")
@@ -939,13 +817,6 @@ test "a mod that's cut off and stays stuck gets no goodbye in the middle of a li
     reply = write_bytes("slow", "", 1s)
     expect reply.is_closed() and not reply.bytes().contains("goodbye")
   })
-}
-
-// Publishes events of 60 KB, all at once.
-fn publish_burst(count: Int) {
-  large_hit = publish_hit.replace("5000", "60000").replace("10", json.quote("x".repeat(60_000)))
-  join("game")
-  _ = exchange("game", "{large_hit}\n".repeat(count))
 }
 
 test "a mod that a burst leaves too far behind is cut off, though nothing follows the burst"
@@ -969,7 +840,7 @@ test "a mod is cut off just if it's past both limits, whatever it's sent and wha
     // A turn has the value once, and an outcome has it twice.
     publish_burst(megabytes * 1000 / if is_editor { 60 } else { 120 })
     wait(lag)
-    if each(false, true) { _ = send("game", publish_hit) }
+    if each(false, true) { _ = send("game", publish()) }
 
     is_cut_off = receive("slow").last() == goodbye("too_slow")
     expect is_cut_off == (megabytes > 16 and lag > 5s)
