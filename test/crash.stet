@@ -2,32 +2,21 @@
 // it.
 import net
 import tasks
-import ./harness { Manner, Mod, check_in_time, join_hits, message, run_broker, while_playing }
+import ./harness {
+  Manner, Mod, check_in_time, join_hits, line_of, max_open_events, publish_request, run_broker,
+  while_playing,
+}
+import ./pressure { Bystanders, forbid_outcome, publish_until_refused }
 
 type Publisher { mod: Mod, accepted: Int }
 
 // Returns the publishers that it took to fill memory.
-fn publish_until_refused(port: net.Port, deadline: Duration) -> List<Publisher> {
-  request = message("publish")
-    .put("topic", "hit")
-    .put("deadline_ms", deadline.ms())
-    .raw("fields", `{"damage":40}`)
-    .finish()
-
+fn fill_with_small_events(port: net.Port, deadline: Duration) -> List<Publisher> {
+  request = line_of(publish_request("hit", `{"damage":40}`, deadline.ms()))
   var publishers = List<Publisher>()
-  while publishers.all(one => one.accepted == 1024) {
-    var mod = Mod(port, "game-{publishers.size}"), accepted = 0
-    mod.connection.send("{request}\n".repeat(1024))
-    for _ in 0..1024 {
-      reply = mod.connection.read_line(256)
-      if reply.contains("published") {
-        accepted += 1
-        continue
-      }
-
-      if not reply.contains("out_of_memory") { panic("a publish got the wrong reply") }
-    }
-
+  while publishers.all(one => one.accepted == max_open_events) {
+    var mod = Mod(port, "game-{publishers.size}")
+    accepted = publish_until_refused(edit mod, request, burst: max_open_events, forbid_outcome)
     publishers.push(Publisher { mod, accepted })
   }
 
@@ -40,7 +29,7 @@ fn publish_until_refused(port: net.Port, deadline: Duration) -> List<Publisher> 
 fn fill_and_crash(port: net.Port, deadline: Duration) -> List<Publisher> {
   var ward = Mod(port, "ward")
   ward.subscribe("hit", "editor", priority: 1)
-  while_playing([ward], :silent, () => publish_until_refused(port, deadline))
+  while_playing([ward], :silent, () => fill_with_small_events(port, deadline))
 }
 
 fn check_outcomes(take publishers: List<Publisher>, due: Duration) {
@@ -52,13 +41,10 @@ fn check_outcomes(take publishers: List<Publisher>, due: Duration) {
 
 // `z0` has each event after `ward`.
 pub fn run_crash(port: net.Port, manner_of_z0: Manner, deadline: Duration) {
-  var haggler = Mod(port, "haggler"), shop = Mod(port, "shop")
-  haggler.subscribe("price", "editor")
-  shop.publish("price", "1", deadline_ms: 10_000)
-
+  var bystanders = Bystanders(port)
   due = if manner_of_z0 == :silent { deadline + 10s } else { 10s }
-  _ = tasks.all(
-    () => check_in_time(12s, () => shop.check_next_outcome("1")),
+  bystanders.check_deadline_during(
+    10s,
     () => while_playing(
       join_hits(port, "z", 1, "editor"),
       manner_of_z0,

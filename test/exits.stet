@@ -1,24 +1,19 @@
 // Runs the built broker with mods that close their sockets without waiting for their replies. The
 // simulated network doesn't fail a write as a real one then does.
-import json
 import net
 import random
 import tasks
-import ./harness { Mod, message, run_broker, wait_until_dropped }
-
-fn line(take request: json.Writer) -> Text { request.finish() + "\n" }
-
-fn publish_damage(topic: Str) -> Text {
-  line(
-    message("publish").put("topic", topic).put("deadline_ms", 60_000).raw("fields", `{"damage":40}`)
-  )
+import ./harness {
+  Mod, line_of, message, pass_request, publish_request, run_broker, wait_until_dropped,
 }
+
+fn publish_damage(topic: Str) -> Text { line_of(publish_request(topic, `{"damage":40}`)) }
 
 fn cap(event: Int) -> Text {
-  line(message("amend").put("event", event).raw("adjust", `{"damage":{"max":30}}`))
+  line_of(message("amend").put("event", event).raw("adjust", `{"damage":{"max":30}}`))
 }
 
-fn cancel(event: Int) -> Text { line(message("cancel").put("event", event)) }
+fn cancel(event: Int) -> Text { line_of(message("cancel").put("event", event)) }
 
 // It closes once the lines have reached the broker's machine, which may not have read them yet.
 fn send_and_exit(take socket: net.Conn, lines: [Text]) {
@@ -55,7 +50,7 @@ fn check_publishes(lines: [Text], wanted: Int) {
   run_broker("1G", port => {
     var observer = Mod(port, "o")
     observer.subscribe("log", "observer")
-    hello = line(message("hello").put("name", "game"))
+    hello = line_of(message("hello").put("name", "game"))
     send_and_exit(net.connect("127.0.0.1", port), [hello] + lines)
     _ = observer.next("outcome")
 
@@ -86,12 +81,12 @@ fn drawn_requests(seed: Int) -> List<Text> {
     event = rng.below(40)
     role = if rng.below(10) == 0 { "editor" } else { "observer" }
     request = match rng.below(8) {
-      0 => line(message("pass").put("event", event))
+      0 => line_of(pass_request(event))
       1 => cap(event)
       2 => cancel(event)
-      3 => line(message("subscribe").put("topic", "hit").put("role", role))
-      4 => line(message("unsubscribe").put("topic", "hit").put("role", role))
-      5 => line(message("report"))
+      3 => line_of(message("subscribe").put("topic", "hit").put("role", role))
+      4 => line_of(message("unsubscribe").put("topic", "hit").put("role", role))
+      5 => line_of(message("report"))
       6 => publish_damage("hit")
       else => publish_damage("log")
     }
@@ -119,7 +114,7 @@ fn outcomes_of(port: net.Port, requests: [Text], exit: Exit) -> List<Text> {
   }
 
   if exit == :reads_its_replies {
-    ward.connection.send(requests.join("") + line(message("hello").put("name", "ward")))
+    ward.connection.send(requests.join("") + line_of(message("hello").put("name", "ward")))
     while not ward.connection.read_line(1 << 20).contains("already_named") {}
   }
 

@@ -6,6 +6,24 @@ import settings
 import tasks
 import server/listener
 
+pub const max_open_events = 1024  // for each publisher
+
+// The text of the largest events. It leaves a request just enough of its 64 KiB for the rest.
+pub const largest_text: Text = "x".repeat(65_400)
+
+pub fn message(kind: Str) -> json.Writer { json.object().put("type", kind) }
+
+pub fn publish_request(topic: Str, fields: Str, deadline_ms: Int = 60_000) -> json.Writer {
+  message("publish").put("topic", topic).put("deadline_ms", deadline_ms).raw("fields", fields)
+}
+
+pub fn pass_request(event: Int) -> json.Writer { message("pass").put("event", event) }
+
+// Most of the scripts' events have this one field.
+pub fn text_field(text: Str) -> Text { json.object().put("text", text).finish() }
+
+pub fn line_of(take request: json.Writer) -> Text { request.finish() + "\n" }
+
 // A client that does one thing at a time, so it doesn't read while it's blocked on a write.
 pub unique type Mod { name: Text, pub socket: net.Conn, pub connection: listener.Connection }
 
@@ -23,10 +41,8 @@ pub fn say_hello(port: net.Port, name: Str) -> Mod {
   mod
 }
 
-pub fn message(kind: Str) -> json.Writer { json.object().put("type", kind) }
-
 pub fn Mod.send(edit self, take request: json.Writer) {
-  @connection.send(request.finish() + "\n")
+  @connection.send(line_of(request))
   @connection.flush()
 }
 
@@ -51,24 +67,19 @@ pub fn Mod.subscribe(edit self, topic: Str, role: Str, after: List<Text> = [], p
 }
 
 pub fn Mod.publish(edit self, topic: Str, text: Str, deadline_ms: Int = 60_000) {
-  @send(
-    message("publish")
-      .put("topic", topic)
-      .put("deadline_ms", deadline_ms)
-      .raw("fields", fields(text))
-  )
+  @send(publish_request(topic, text_field(text), deadline_ms))
 }
-
-pub fn fields(text: Str) -> Text { json.object().put("text", text).finish() }
 
 pub fn Mod.append_to_next_event(edit self, suffix: Str) {
   turn = @next("turn")
   text = turn.at("fields").at("text").text() + suffix
-  @send(message("amend").put("event", turn.at("event").int()).raw("set", fields(text)))
+  @send(message("amend").put("event", turn.at("event").int()).raw("set", text_field(text)))
 }
 
-pub fn Mod.check_next_outcome(edit self, text: Str) {
-  if @next("outcome").at("fields").at("text").text() != text { panic("an outcome is wrong") }
+pub fn Mod.check_next_outcome(edit self, text: Str) { check_outcome(@next("outcome"), text) }
+
+pub fn check_outcome(outcome: json.Doc, text: Str) {
+  if outcome.at("fields").at("text").text() != text { panic("an outcome is wrong") }
 }
 
 // What a mod that reads all that it's sent does with a turn. One that rewrites sets the text to its
@@ -88,7 +99,7 @@ pub fn Mod.play_one(edit self, manner: Manner) -> List<u8> {
     if manner == :passes {
       answer
     } else {
-      answer.raw("set", fields(@name.pad_end(turn.at("fields").at("text").text().size)))
+      answer.raw("set", text_field(@name.pad_end(turn.at("fields").at("text").text().size)))
     }
   )
 

@@ -1,87 +1,76 @@
 // Runs the built broker with too little memory for what its mods ask of it.
+import json
 import net
 import tasks
-import ./harness { Mod, check_in_time, message, run_broker, say_hello, wait_until_dropped }
+import ./harness {
+  Mod, check_in_time, check_outcome, largest_text, line_of, max_open_events, message, pass_request,
+  publish_request, run_broker, say_hello, text_field, wait_until_dropped,
+}
+import ./pressure { Bystanders, flood, forbid_outcome, publish_until_refused }
 
 // Memory fills with events that wait for an editor, which then crashes.
 fn run_out_of_memory(port: net.Port) {
-  text = "x".repeat(65_400)
   var editors: List<Mod> = [Mod(port, "first"), Mod(port, "second")], game = Mod(port, "game")
   for edit editor in editors { editor.subscribe("hit", "editor") }
 
-  var accepted = 0
-  loop {
-    game.publish("hit", text)
-    reply = game.connection.read_line(256)
-    if reply.contains("out_of_memory") { break }
-    if not reply.contains("published") { panic("memory never ran out") }
-    accepted += 1
-  }
+  request = line_of(publish_request("hit", text_field(largest_text)))
+  accepted = publish_until_refused(edit game, request, burst: 1, forbid_outcome)
+  if accepted == max_open_events { panic("memory never ran out") }
 
   // The next editor is sent them all at once, and each answer has to count while the rest are
   // unread.
   _ = editors.remove(0)
   for _ in 0..accepted {
-    editors[0].send(message("pass").put("event", editors[0].next("turn").at("event").int()))
-    game.check_next_outcome(text)
+    editors[0].send(pass_request(editors[0].next("turn").at("event").int()))
+    game.check_next_outcome(largest_text)
   }
 
   _ = Mod(port, "first")
-  game.publish("price", text)
-  game.check_next_outcome(text)
+  game.publish("price", largest_text)
+  game.check_next_outcome(largest_text)
 }
 
-// Each editor that hangs is sent a copy of every event, and together those wouldn't fit in memory.
+// Eight editors hang, and each is sent a turn in every event. Those only fit in memory because the
+// editors of an event share one line.
 fn run_hung_editors(port: net.Port) {
-  text = "x".repeat(65_400)
   var editors = List<Mod>(), game = Mod(port, "game")
   for i in 0..8 {
     editors.push(Mod(port, "hung-{i}"))
     editors[i].subscribe("hit", "editor")
   }
 
-  for _ in 0..300 { game.publish("hit", text, deadline_ms: 500) }
+  for _ in 0..300 { game.publish("hit", largest_text, deadline_ms: 500) }
   check_in_time(8 * 500ms, () => {
-    for _ in 0..300 { game.check_next_outcome(text) }
+    for _ in 0..300 { game.check_next_outcome(largest_text) }
   })
 }
 
 // Whatever `pile_up` leaves unread, the mods of other topics carry on, and a new one can join.
 fn run_beside_bystanders<E>(port: net.Port, pile_up: fn(net.Port) fails E) {
-  var shop = Mod(port, "shop"), haggler = Mod(port, "haggler")
-  haggler.subscribe("price", "editor")
-  shop.publish("price", "answered")
-  answered = haggler.next("turn").at("event").int()
-  shop.publish("price", "ignored", deadline_ms: 2000)
-  _ = haggler.next("turn")
+  var bystanders = Bystanders(port)
+  waiting_event = bystanders.open_event("answered", 60s)
+  bystanders.check_deadline_during(2s, () => {
+    // This one is behind too, but by less.
+    var hud = Mod(port, "hud")
+    for _ in 0..20 { hud.publish("news", largest_text) }
+    pile_up(port)
+    for _ in 0..20 { hud.check_next_outcome(largest_text) }
+  })
 
-  // This one is behind too, but by less.
-  var hud = Mod(port, "hud")
-  news = "x".repeat(65_400)
-  for _ in 0..20 { hud.publish("news", news) }
-
-  pile_up(port)
-  for _ in 0..20 { hud.check_next_outcome(news) }
-  check_in_time(2s, () => shop.check_next_outcome("ignored"))
-  haggler.send(message("pass").put("event", answered))
-  shop.check_next_outcome("answered")
+  bystanders.check_answer_counts(waiting_event, "answered")
   _ = Mod(port, "newcomer")
 }
 
-// Requests that are served however short memory is, and whose replies wouldn't all fit.
+// A mod floods the broker, and the replies wouldn't all fit.
 fn pile_up_replies(port: net.Port) {
-  flood = Mod(port, "flood")
-  requests = (message("pass").put("event", 0).finish() + "\n").repeat(1000)
-  socket = flood.socket.id()
+  mod = Mod(port, "flood")
+  socket = mod.socket.id()
 
   // Its writes may succeed, fail or block once it's dropped, so they don't tell us when that is.
   tasks.cancel_when(
     () => wait_until_dropped(port, "flood"),
     () => {
-      for _ in 0..3000 {
-        if Net.write(socket, requests) is not :sent { break }
-      }
-
+      flood(socket)
       _ = tasks.sleep(forever)
     },
   )
@@ -91,13 +80,14 @@ fn pile_up_replies(port: net.Port) {
 fn pile_up_outcomes(port: net.Port) {
   var stuck = Mod(port, "stuck"), game = Mod(port, "game")
   stuck.subscribe("hit", "observer")
-  text = "x".repeat(65_400)
-  for _ in 0..1000 {
-    game.publish("hit", text)
-    if game.connection.read_line(256).contains("out_of_memory") { break }
-    game.check_next_outcome(text)
-  }
+  request = line_of(publish_request("hit", text_field(largest_text)))
+  var settled = 0
+  accepted = publish_until_refused(edit game, request, burst: 1, outcome => {
+    check_outcome(json.parse(outcome), largest_text)
+    settled += 1
+  })
 
+  for _ in settled..accepted { game.check_next_outcome(largest_text) }
   pile_up_replies(port)
 }
 

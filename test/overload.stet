@@ -5,7 +5,11 @@ import json
 import net
 import random
 import tasks
-import ./harness { Manner, Mod, check_in_time, join_hits, message, run_broker, while_playing }
+import ./harness {
+  Manner, Mod, check_in_time, join_hits, line_of, message, publish_request, run_broker, text_field,
+  while_playing,
+}
+import ./pressure { Bystanders, flood, publish_until_refused }
 
 const deadline = 1s
 
@@ -39,26 +43,21 @@ fn drawn_mix(seed: Int) -> Mix {
 }
 
 // Publishes until it's refused, and returns the number of its events once they've all settled.
-fn publish_until_refused(port: net.Port, name: Str, text: Str) -> Int {
-  var game = Mod(port, name), sent = 0, accepted = 0, refused = 0, settled = 0
-  loop {
-    if refused == 0 and sent == accepted and sent < 1024 {
-      for _ in 0..8 { game.publish("hit", text, deadline_ms: deadline.ms()) }
-      sent += 8
-    }
-
-    if settled + refused == sent { return accepted }
-    line = game.play_one(:silent)
-    if line.starts_with(`{"type":"published"`) { accepted += 1 }
-    if line.starts_with(`{"type":"outcome"`) { settled += 1 }
-    if line.starts_with(`{"type":"refused"`) { refused += 1 }
+fn run_publisher(port: net.Port, name: Str, text: Str) -> Int {
+  request = line_of(publish_request("hit", text_field(text), deadline.ms()))
+  var game = Mod(port, name), settled = 0
+  accepted = publish_until_refused(edit game, request, burst: 8, _ => { settled += 1 })
+  while settled < accepted {
+    if game.play_one(:silent).starts_with(`{"type":"outcome"`) { settled += 1 }
   }
+
+  accepted
 }
 
 // Returns the number of events that were accepted, after publishing one more to mark the end.
 fn fill_memory(port: net.Port, mix: Mix) -> Int {
   text = "x".repeat(mix.text_size)
-  accepted = tasks.map_index(32, i => publish_until_refused(port, "game-{i}", text)).sum()
+  accepted = tasks.map_index(32, i => run_publisher(port, "game-{i}", text)).sum()
 
   var last = Mod(port, "last")
   while tasks.sleep(100ms) is :woke {
@@ -91,17 +90,14 @@ fn observe_late(port: net.Port, count: Int) {
   while_playing(mods, :silent, () => { _ = tasks.sleep(forever) })
 }
 
-fn flood(port: net.Port, name: Str) {
-  mod = Mod(port, name)
-  requests = (message("pass").put("event", 0).finish() + "\n").repeat(1000)
-  while Net.write(mod.socket.id(), requests) is :sent {}
-}
-
 // It runs until it's canceled.
 fn disturb(port: net.Port, mix: Mix) {
   _ = tasks.all(
     () => observe_late(port, mix.late_observers),
-    () => tasks.each_index(mix.floods, i => flood(port, "flood-{i}")),
+    () => tasks.each_index(mix.floods, i => {
+      mod = Mod(port, "flood-{i}")
+      flood(mod.socket.id())
+    }),
   ) catch _ {
     if not tasks.is_canceled() { panic("a mod couldn't join") }
   }
@@ -120,16 +116,9 @@ fn fill_beside_first_editor(port: net.Port, mix: Mix) -> Int {
   accepted
 }
 
-fn fill_beside_another_deadline(port: net.Port, mix: Mix) -> Int {
-  var haggler = Mod(port, "haggler"), shop = Mod(port, "shop")
-  haggler.subscribe("price", "editor")
-  shop.publish("price", "1", deadline_ms: 2000)
-  (_, accepted) = tasks.all(
-    () => check_in_time(2s, () => shop.check_next_outcome("1")),
-    () => fill_beside_first_editor(port, mix),
-  )
-
-  accepted
+fn fill_beside_bystanders(port: net.Port, mix: Mix) -> Int {
+  var bystanders = Bystanders(port)
+  bystanders.check_deadline_during(2s, () => fill_beside_first_editor(port, mix))
 }
 
 fn run_mix(port: net.Port, mix: Mix) {
@@ -148,7 +137,7 @@ fn run_mix(port: net.Port, mix: Mix) {
     mix.manner,
     () => tasks.all(
       () => tasks.each(edit observers, (_, observer) => observer.count_until_the_end()),
-      () => fill_beside_another_deadline(port, mix),
+      () => fill_beside_bystanders(port, mix),
     ),
   )
 

@@ -2,7 +2,9 @@
 import json
 import net
 import tasks
-import ./harness { Mod, message, run_broker, wait_until_dropped }
+import ./harness {
+  Mod, largest_text, max_open_events, message, publish_request, run_broker, wait_until_dropped,
+}
 
 // Each editor follows the 64 whose names come next, so they have to run in reverse.
 fn run_longest_line_of_editors(port: net.Port) {
@@ -25,10 +27,9 @@ fn run_longest_line_of_editors(port: net.Port) {
   game.check_next_outcome(wanted)
 
   // Every editor then crashes, while as many of the largest events as can be open wait for them.
-  text = "x".repeat(65_400)
-  for _ in 0..1024 { game.publish("hit", text) }
+  for _ in 0..max_open_events { game.publish("hit", largest_text) }
   editors.clear()
-  for _ in 0..1024 { game.check_next_outcome(text) }
+  for _ in 0..max_open_events { game.check_next_outcome(largest_text) }
 }
 
 // Half of 256 editors have high priorities and follow the other half, which turns that half's order
@@ -85,12 +86,7 @@ fn run_tallest_stack(port: net.Port) {
     .finish()
 
   for event in 1..=3 {
-    game.send(
-      message("publish")
-        .put("topic", "hit")
-        .put("deadline_ms", 60_000)
-        .raw("fields", stats("100000000000000"))
-    )
+    game.send(publish_request("hit", stats("100000000000000")))
     for i in 0..256 {
       if editors[i].next("turn").at("fields").json() != stats("{100_000_000_000_000 + i}") {
         panic("a turn is wrong")
@@ -113,17 +109,20 @@ fn run_tallest_stack(port: net.Port) {
 
 // As many of the largest events as can be open, while one observer reads nothing.
 fn run_largest_burst(port: net.Port) {
-  text = "x".repeat(65_400)
   var mods: List<Mod> = [Mod(port, "shop"), Mod(port, "haggler"), Mod(port, "hud")]
   var stuck = Mod(port, "stuck")
   stuck.subscribe("price", "observer")
   mods[1].subscribe("price", "editor")
   mods[2].subscribe("price", "observer")
 
-  for _ in 0..1024 { mods[0].publish("price", text) }
+  for _ in 0..max_open_events { mods[0].publish("price", largest_text) }
   tasks.each(edit mods, (i, mod) => {
-    for _ in 0..1024 {
-      if i == 1 { mod.append_to_next_event("!") } else { mod.check_next_outcome(text + "!") }
+    for _ in 0..max_open_events {
+      if i == 1 {
+        mod.append_to_next_event("!")
+      } else {
+        mod.check_next_outcome(largest_text + "!")
+      }
     }
   })
 }

@@ -56,7 +56,8 @@ fn run_small_backlogs(port: net.Port) {
   }
 }
 
-// A cancel is served however short memory is, but its reason goes to observers that may be stuck.
+// Long reasons pile up for a stuck observer. A cancel that has one may then be refused, but its
+// editor can always cancel again without it.
 fn run_long_reasons(port: net.Port) {
   _stuck = join_hits(port, "stuck-", 1, "observer")
   var ward = Mod(port, "ward")
