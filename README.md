@@ -172,4 +172,4 @@ The tests compare every message that the broker sends with those of a plain mode
 
 The scripts in slow/ take minutes, so `stet test --scripts` leaves them out. To run one after `stet build`:
 
-    PROGRAM=tmp/main PORT=7400 stet run slow/overload.stet
+    PROGRAM=tmp/main PORT=7400 stet run slow/random_mixes.stet

@@ -1,10 +1,9 @@
-// An editor crashes while the built broker's memory is full of small events that are waiting for
-// it.
+// Fills the built broker's memory with open events, and then crashes the editor that they wait for.
 import net
 import tasks
 import ./harness {
-  Manner, Mod, check_in_time, join_hits, line_of, max_open_events, publish_request, run_broker,
-  while_playing,
+  Manner, Mod, check_in_time, join_hits, largest_text, line_of, max_open_events, pass_request,
+  publish_request, run_broker, text_field, while_playing,
 }
 import ./pressure { Bystanders, forbid_outcome, publish_until_refused }
 
@@ -40,7 +39,7 @@ fn check_outcomes(take publishers: List<Publisher>, due: Duration) {
 }
 
 // `z0` has each event after `ward`.
-pub fn run_crash(port: net.Port, manner_of_z0: Manner, deadline: Duration) {
+pub fn run_small_events(port: net.Port, manner_of_z0: Manner, deadline: Duration) {
   var bystanders = Bystanders(port)
   due = if manner_of_z0 == :silent { deadline + 10s } else { 10s }
   bystanders.check_deadline_during(
@@ -56,8 +55,31 @@ pub fn run_crash(port: net.Port, manner_of_z0: Manner, deadline: Duration) {
   check_outcomes(fill_and_crash(port, 60s), 10s)
 }
 
-// slow/crash.stet gives the silent editor the longest deadline.
+// `second` has each event after `first`, which crashes.
+fn run_large_events(port: net.Port) {
+  var editors: List<Mod> = [Mod(port, "first"), Mod(port, "second")], game = Mod(port, "game")
+  for edit editor in editors { editor.subscribe("hit", "editor") }
+
+  request = line_of(publish_request("hit", text_field(largest_text)))
+  accepted = publish_until_refused(edit game, request, burst: 1, forbid_outcome)
+  if accepted == max_open_events { panic("memory never ran out") }
+
+  // The next editor is sent them all at once, and each answer has to count while the rest are
+  // unread.
+  _ = editors.remove(0)
+  for _ in 0..accepted {
+    editors[0].send(pass_request(editors[0].next("turn").at("event").int()))
+    game.check_next_outcome(largest_text)
+  }
+
+  _ = Mod(port, "first")
+  game.publish("price", largest_text)
+  game.check_next_outcome(largest_text)
+}
+
+// slow/full_of_events.stet gives the silent editor the longest deadline.
 fn main() {
-  run_broker("64M", port => run_crash(port, :passes, 60s))
-  run_broker("64M", port => run_crash(port, :silent, 15s))
+  run_broker("64M", port => run_small_events(port, :passes, 60s))
+  run_broker("64M", port => run_small_events(port, :silent, 15s))
+  run_broker("128M", run_large_events)
 }

@@ -150,7 +150,7 @@ pub fn run_seed(seed: Int) {
   run_broker("64M", port => check_in_time(30s, () => run_mix(port, mix)))
 }
 
-// slow/overload.stet tries more.
+// slow/random_mixes.stet tries more.
 fn main() {
   for seed in 0..9 { run_seed(seed) }
 }
