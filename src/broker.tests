@@ -58,6 +58,30 @@ test "a mod can have 1024 subscriptions" {
   }
 }
 
+test "a mod with 1024 subscriptions can repeat one, and can add another once it gives one up" {
+  join("hud")
+  join("log")
+  for i in 0..1024 {
+    send("hud", :subscribe(Subscribe { topic: "t{i}", role: :observer }))
+  }
+
+  _ = receive("hud")
+
+  observe = Request.subscribe(Subscribe { topic: "t0", role: :observer })
+  no_editors = Message.subscribed(Subscribed { topic: "t0", editors: [] })
+  send("hud", observe)
+  expect receive("hud") == [no_editors]
+
+  become_editor = Request.subscribe(Subscribe { topic: "t0", role: :editor })
+  expect send("hud", become_editor) fails Refusal { reason: :too_many_subscriptions, .. }
+  send("log", observe)
+  expect receive("log") == [no_editors]
+
+  send("hud", :unsubscribe(Subscription { topic: "t1", role: :observer }))
+  send("hud", become_editor)
+  expect receive("hud") == [:ok, :subscribed(Subscribed { topic: "t0", editors: ["hud"] })]
+}
+
 test "a publisher can have 1024 open events, and another once one settles" {
   mods = join_editors(1)
   join("game")

@@ -1,10 +1,11 @@
 // Runs the built broker with mods that close their sockets without waiting for their replies. The
 // simulated network doesn't fail a write as a real one then does.
+import json
 import net
 import random
 import tasks
 import ./harness {
-  Mod, line_of, message, pass_request, publish_request, run_broker, wait_until_dropped,
+  Mod, line_of, message, pass_request, publish_request, run_broker, say_hello, wait_until_dropped,
 }
 
 fn publish_damage(topic: Str) -> Text { line_of(publish_request(topic, `{"damage":40}`)) }
@@ -57,6 +58,27 @@ fn check_publishes(lines: [Text], wanted: Int) {
     seen = 1 + outcomes_until_gone(port, edit observer, "game", 1).size
     if seen != wanted { panic("{seen} of {wanted} events were published") }
   })
+}
+
+// A mod shuts only its sending side, just before a line's newline, and reads to the end.
+fn run_unfinished_line(port: net.Port) {
+  var observer = Mod(port, "o")
+  observer.subscribe("log", "observer")
+  var game = say_hello(port, "game")
+  game.connection.send(publish_damage("log") + publish_damage("log").trim_end())
+  game.connection.flush()
+  Net.shutdown(game.socket.id())
+
+  var kinds = List<Text>()
+  loop {
+    line = game.connection.read_line(1024) catch :closed { break }
+    kinds.push(json.parse(line).at("type").text())
+  }
+
+  if kinds != ["ok", "published", "outcome"] { panic("the mod was sent {kinds.join(", ")}") }
+  if outcomes_until_gone(port, edit observer, "game", 0).size != 1 {
+    panic("an unfinished line was published")
+  }
 }
 
 // Returns the outcomes that an observer of every event has yet to read. Once a mod's name is free,
@@ -139,6 +161,7 @@ fn main() {
   hundred = List.filled(100, publish_damage("log"))
   check_publishes(hundred + hundred, 200)
   check_publishes(hundred + ["nonsense\n"] + hundred, 100)
+  run_broker("1G", run_unfinished_line)
 
   for seed in 0..12 { check_that_exiting_changes_nothing(seed) }
 }

@@ -4,7 +4,7 @@ import server/scenarios { wait }
 import ../main { with_server }
 import ../trail
 import ./mods { expect_bad_request, join, join_editor, only_outcome, receive, send }
-import ./wire { amend, ok, publish, refused, refused_for, turn }
+import ./wire { amend, ok, publish, refused, refused_for, set_damage, turn }
 
 test "adjustments stack, and the trail says what each did" with scenarios {
   with_server(() => {
@@ -99,5 +99,18 @@ test "a malformed adjustment, or a field that's amended in two ways, is a bad re
     )
 
     expect_bad_request("armor", amend(members))
+  })
+}
+
+test "a cap is refused on a value of 10^15, and its editor can then set the field" with scenarios {
+  with_server(() => {
+    join_editor("ward")
+    join("game")
+    _ = send("game", publish(`{"damage":1e15}`, deadline_ms: 60_000))
+    expect send("ward", amend(`"adjust":{"damage":{"max":30}}`)).last()
+      == refused_for("out_of_range", "damage")
+    expect send("ward", set_damage(30)) == [ok]
+    expect receive("game") is [outcome]
+      and outcome.contains(`"trail":[{"editor":"ward","field":"damage","from":1e15,"to":30}]`)
   })
 }

@@ -107,3 +107,23 @@ test "a cap overwrites only when it replaces the result" with scenarios {
     expect conflicts_in_report() == ["ward over rage in 3"]
   })
 }
+
+test "rounding overwrites nothing, even where it undoes another mod's work" with scenarios {
+  with_server(() => {
+    for mod in ["a", "b"] { join_editor(mod) }
+    join_observer("hud")
+    join("game")
+    for _ in 0..3 {
+      outcome = play(`{"damage":10}`, [
+        ("a", `"adjust":{"damage":{"plus":0.4}}`),
+        ("b", `"adjust":{"damage":{"places":0}}`),
+      ])
+
+      expect steps_of(outcome) == "10.4 10"
+      expect outcome.turns.map(past => past.verdict) == [:amended, :amended]
+    }
+
+    for mod in ["a", "hud"] { expect conflicts_sent_to(mod).is_empty() }
+    expect conflicts_in_report().is_empty()
+  })
+}

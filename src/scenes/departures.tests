@@ -3,12 +3,12 @@ import tasks
 import server/scenarios { close, wait }
 import ../main { with_server }
 import ./mods {
-  join, join_editor, join_observer, only_outcome, receive, result_seen_by, send, start_hit,
-  write_without_waiting,
+  join, join_editor, join_observer, only_outcome, receive, result_seen_by, send, send_all,
+  start_hit, write_without_waiting,
 }
 import ./wire {
-  edit_hits, large_hit, ok, pass, publish, published, set_damage, subscribe, subscribed, turn,
-  unsubscribe,
+  edit_hits, large_hit, ok, pass, publish, published, refused, set_damage, subscribe, subscribed,
+  turn, unsubscribe,
 }
 
 type Ending = closes | bad_line | long_line | falls_behind
@@ -101,5 +101,40 @@ test "an event outlives its publisher" with scenarios {
     close("game")
     wait(5s)
     expect result_seen_by("hud") == `{"damage":10} armor late`
+  })
+}
+
+// A mod is taken out of its topics 64 at a time, so this takes three changes.
+test "an editor of 130 topics that closes is out of them all at once" with scenarios {
+  with_server(() => {
+    for mod in ["ward", "game", "hud"] { join(mod) }
+    topics = List.filled_by(130, i => "t{i}")
+    _ = send_all("ward", topics.map(topic => subscribe(topic, "editor")))
+    _ = send_all("game", topics.map(topic => publish(deadline_ms: 60_000, topic: topic)))
+    expect receive("ward").size == 130
+
+    close("ward")
+    outcomes = receive("game").map(line => only_outcome([line]))
+    expect outcomes.map(outcome => outcome.event) == List.filled_by(130, i => i + 1)
+    expect outcomes.all(outcome => outcome.turns.map(past => past.verdict) == [:left])
+    expect send_all("hud", topics.map(topic => subscribe(topic, "observer")))
+      == topics.map(topic => subscribed([], topic))
+  })
+}
+
+test "a mod that takes a departed publisher's name inherits its open events" with scenarios {
+  with_server(() => {
+    join_editor("ward")
+    join("game")
+    hit = publish(deadline_ms: 60_000)
+    expect send_all("game", List.filled(1024, hit)).last() == published(1024)
+    close("game")
+    wait(1s)
+
+    join("game")
+    expect send("game", hit) == [refused("too_many_events")]
+    expect send("ward", pass(1)).last() == ok
+    expect only_outcome(receive("game")).event == 1
+    expect send("game", hit) == [published(1025)]
   })
 }

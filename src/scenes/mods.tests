@@ -14,6 +14,9 @@ pub fn exchange(mod: Str, text: Str) -> List<Text> {
 
 pub fn send(mod: Str, line: Str) -> List<Text> { exchange(mod, "{line}\n") }
 
+// Sends the lines in one write.
+pub fn send_all(mod: Str, lines: [Text]) -> List<Text> { send(mod, lines.join("\n")) }
+
 pub fn receive(mod: Str) -> List<Text> { exchange(mod, "") }
 
 // It reads just the 64 KiB that have already arrived, so a longer backlog stays blocked.
