@@ -1,4 +1,5 @@
-// Decides what there's memory for, and is the one way to change the broker.
+// Decides what each request needs of memory, and makes room for it, as README.md's table of memory
+// says. It's also the one way to change the broker.
 import serving
 import shared_state { Tx }
 import tasks
@@ -13,68 +14,90 @@ const new_work_percent = 56
 const answer_percent = 60
 const reply_percent = 64
 
-// What it takes to build the largest outcome. It's counted as held, so that it's always free.
-const working_room = 6 << 20
+// From 75%, shared_state panics at any change that adds a row, whoever asked for it.
+const max_memory_percent = 72
+
+const max_short_reason_size = 256
 
 // While a report is built, it takes this many times its size.
 const report_copies = 4
 
-// From 75%, shared_state panics at any change that adds a row, whoever asked for it.
-const max_memory_percent = 72
+// What it takes to build the largest outcome. It's counted as held, so that it's always free.
+const working_room = 6 << 20
 
 // What a line's place in an outbox takes. It varies from 60 to 155 bytes, as the queue grows.
 const queued_size = 128
 const page_size = 4096
 
-fn is_past(percent: Int, more_bytes: Int = 0) -> Bool {
-  owed = shared_state.read(Bus, bus => bus.debts.messages) * queued_size
-  serving.lasts_past(percent, (owed + working_room + more_bytes) / page_size)
-}
+// What a request needs memory for.
+pub type Need =
+  | new_work  // an event or a subscription
+  | report    // a reply that may take megabytes
+  | answer    // more data in an event that's already open
+  | reply     // only a short reply, of which a mod can ask for any number
+  | nothing   // A turn ends only once, and that lets the broker free memory.
 
-pub fn has_room_for(request: Request) -> Bool {
-  if not request.needs_memory() { return true }
-
-  percent = if request is :amend(_) | :cancel(_) { answer_percent } else { new_work_percent }
-  reply_size = if request is :report { shared_state.read(Bus, bus => bus.report_size()) } else { 0 }
-  is_free_below(percent, reply_size)
-    and (reply_size == 0 or is_free_below(reply_percent, report_copies * reply_size))
-}
-
-// To make room, it cuts off mods that have stopped reading, from the furthest behind.
-fn is_free_below(percent: Int, bytes: Int) -> Bool {
-  while is_past(percent, bytes) {
-    if furthest_behind() is some(mod) and is_stuck(mod) { cut_off(mod) } else { return false }
+pub fn need_of(request: Request) -> Need {
+  match request {
+    :publish(_) | :subscribe(_) => :new_work
+    :report => :report
+    :amend(_) => :answer
+    :cancel(cancel) if (cancel.reason?.size else 0) > max_short_reason_size => :answer
+    :hello(_) | :unsubscribe(_) => :reply
+    :pass(_) | :cancel(_) => :nothing
   }
-
-  true
 }
 
-// Call this after a reply that nothing was set aside for. While memory is full, it waits for the
-// mod to catch up, so that one that sends requests and reads no replies harms only itself.
-pub fn wait_for_reader(mod: Name) {
-  while is_past(reply_percent) and shared_state.read(Bus, bus => bus.outboxes.is_behind(mod)) {
+// Call this before a request, which has to be refused if it returns false. Either way, it may
+// have cut off mods that are stuck.
+pub fn make_room_for(need: Need) -> Bool {
+  claim if need is :reply | :nothing { result }
+
+  match need {
+    :new_work => cut_off_stuck_mods(until_percent: new_work_percent)
+    :report => {
+      size = shared_state.read(Bus, bus => bus.report_size())
+      cut_off_stuck_mods(until_percent: new_work_percent, more_bytes: size)
+        and cut_off_stuck_mods(until_percent: reply_percent, more_bytes: report_copies * size)
+    }
+    :answer => cut_off_stuck_mods(until_percent: answer_percent)
+    :reply | :nothing => true
+  }
+}
+
+// Call this once a request's reply is queued. A short reply can't be refused, so while memory is
+// full, this waits for its mod to catch up, or cuts it off if it's stuck. A mod that sends requests
+// and reads no replies then harms only itself.
+pub fn pause_or_cut_off_sender(mod: Name, need: Need) {
+  if need != :reply { return }
+
+  while is_past(reply_percent) and is_behind(mod) {
     if is_stuck(mod) { return cut_off(mod) }
     if tasks.sleep(10ms) is not :woke { return }
   }
 }
 
 pub fn change<R: Owned, E>(f: fn(edit Broker, edit Tx) -> R fails E) -> R fails E {
-  make_room()
+  cut_off_mods_as_last_resort()
   shared_state.change(Bus, f)
 }
 
-// This is the last resort, should the broker have misjudged what it needs.
-fn make_room() {
+// Cuts off the mod that's furthest behind, for as long as that one is stuck and `more_bytes` don't
+// fit. Returns whether they then do.
+fn cut_off_stuck_mods(until_percent: Int, more_bytes: Int = 0) -> Bool {
+  while is_past(until_percent, more_bytes) {
+    if furthest_behind() is some(mod) and is_stuck(mod) { cut_off(mod) } else { return false }
+  }
+
+  true
+}
+
+// Should the broker have misjudged what it needs, even a mod that's reading is cut off.
+fn cut_off_mods_as_last_resort() {
   while serving.lasts_past(max_memory_percent, 0) and furthest_behind() is some(mod) {
     cut_off(mod)
   }
 }
-
-fn furthest_behind() -> Name? {
-  shared_state.read(Bus, bus => bus.outboxes.furthest_behind())
-}
-
-fn is_stuck(mod: Name) -> Bool { shared_state.read(Bus, bus => bus.outboxes.is_stuck(mod)) }
 
 fn cut_off(mod: Name) {
   shared_state.change(Bus, (bus, tx) => bus.cut_off(edit tx, mod))
@@ -82,3 +105,16 @@ fn cut_off(mod: Name) {
   // What a change removes is only freed by the next one.
   shared_state.change(Bus, (_, _) => {})
 }
+
+fn is_past(percent: Int, more_bytes: Int = 0) -> Bool {
+  owed = shared_state.read(Bus, bus => bus.debts.messages) * queued_size
+  serving.lasts_past(percent, (owed + working_room + more_bytes) / page_size)
+}
+
+fn furthest_behind() -> Name? {
+  shared_state.read(Bus, bus => bus.outboxes.furthest_behind())
+}
+
+fn is_behind(mod: Name) -> Bool { shared_state.read(Bus, bus => bus.outboxes.is_behind(mod)) }
+
+fn is_stuck(mod: Name) -> Bool { shared_state.read(Bus, bus => bus.outboxes.is_stuck(mod)) }

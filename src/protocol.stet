@@ -8,7 +8,6 @@ import ./trail { Adjustments, Change, FieldName, Fields }
 
 pub const max_line_size = 64 << 10
 const max_depth = 32
-const max_short_reason_size = 256
 
 // What a mod sends.
 pub type Request =
@@ -53,15 +52,6 @@ pub data Amend {
   where remove.all(field => not set.has(field)), "can't both set and remove a field",
     adjust.all((field, _) => not set.has(field)), "can't both set and adjust a field",
     remove.all(field => not adjust.has(field)), "can't both adjust and remove a field"
-
-// The others are served even when memory is short, since they let the broker free some.
-pub fn Request.needs_memory(self) -> Bool {
-  match self {
-    :subscribe(_) | :publish(_) | :amend(_) | :report => true
-    :cancel(cancel) => cancel.reason is some(reason) and reason.size > max_short_reason_size
-    :hello(_) | :unsubscribe(_) | :pass(_) => false
-  }
-}
 
 // The event that a request answers, and what it asks for.
 pub spec fn Request.answer(self) -> (Int, Answer)? {

@@ -21,23 +21,6 @@ test "a request has up to 32 levels of nesting" {
   expect publish(`{"path":` + "[".repeat(31) + "]".repeat(31) + `}`) fails json.Error(_)
 }
 
-test "when memory is short, a mod can still join, leave and end its turn" {
-  line = each(
-    `{"type":"hello","name":"armor"}`,
-    `{"type":"unsubscribe","topic":"hit","role":"editor"}`,
-    `{"type":"pass","event":1}`,
-    `{"type":"cancel","event":1}`,
-  )
-
-  expect not parse_request(line).needs_memory()
-}
-
-test "a cancel needs memory only if its reason is over 256 bytes" {
-  size = each(256, 257)
-  line = `{"type":"cancel","event":1,"reason":"` + "x".repeat(size) + `"}`
-  expect parse_request(line).needs_memory() == (size > 256)
-}
-
 test "any JSON value goes out as it came in, on one line" (sample: json.Sample) {
   value = json.encode(sample.tree())
   request = publish(`{"value":` + " \r\t{value}\r }")

@@ -115,18 +115,20 @@ fn write_batch(socket: net.ConnId, mod: Name, batch: [u8]) -> Net.write {
 }
 
 fn handle_request(mod: Name, request: Request) {
-  if not memory.has_room_for(request) { return refuse(mod, Refusal { reason: :out_of_memory }) }
+  need = memory.need_of(request)
+  if not memory.make_room_for(need) { return refuse(mod, Refusal { reason: :out_of_memory }) }
 
   memory.change((bus, tx) => bus.handle(edit tx, mod, request)) catch refusal {
     return refuse(mod, refusal)
   }
 
-  if request is :unsubscribe(_) { memory.wait_for_reader(mod) }
+  memory.pause_or_cut_off_sender(mod, need)
 }
 
+// Whatever the request would have needed, its refusal is only a short reply.
 fn refuse(mod: Name, refusal: Refusal) {
   memory.change((bus, tx) => bus.tell(edit tx, mod, :refused(refusal)))
-  memory.wait_for_reader(mod)
+  memory.pause_or_cut_off_sender(mod, need: :reply)
 }
 
 pub fn send_goodbye(socket: net.Conn, end: listener.EndReason) {
