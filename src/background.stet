@@ -4,6 +4,7 @@
 import shared_state
 import tasks
 import ./broker { Bus }
+import ./deadlines
 import ./memory
 
 pub fn run() {
@@ -14,7 +15,7 @@ fn enforce_deadlines() {
   while not tasks.is_canceled() {
     due = next_deadline()
     time_left = due - Clock.monotonic()
-    if not broker.deadline_moved_up.wait_until(time_left, () => next_deadline() < due) {
+    if not deadlines.moved_up.wait_until(time_left, () => next_deadline() < due) {
       keep_trying(() => memory.change((bus, tx) => bus.expire_turn(edit tx)))
     }
   }

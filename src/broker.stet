@@ -1,8 +1,9 @@
 // The state that all connections share. A change runs on a draft, so one that fails or panics
 // leaves the broker as it was.
-import shared_state { PriorityQueue, SharedState, Table, Tx, Visitor }
+import shared_state { SharedState, Table, Tx, Visitor }
 import tasks
 import ./conflicts { Tally }
+import ./deadlines { Deadlines }
 import ./debts { Debt, Debts }
 import ./event { Event }
 import ./name { Name }
@@ -23,9 +24,6 @@ const max_event_size = 64 << 10
 const max_changes = 4096
 const max_trail_size = 1 << 20
 
-// Wakes when `next_deadline` has become earlier.
-pub const deadline_moved_up: tasks.Notify = tasks.Notify.new()
-
 // Wakes when `departures` has gone up.
 pub const editor_left: tasks.Notify = tasks.Notify.new()
 
@@ -41,9 +39,7 @@ pub type Broker {
   open_counts: Table<Name, Int> = Table(),   // by publisher, connected or not
   last_event: Int = 0,
   tally: Tally = Tally(),
-
-  // Each turn's deadline, with its event. Up to half of them may be of turns that have ended.
-  deadlines: PriorityQueue<(MonotonicTime, Int)> = PriorityQueue(),
+  deadlines: Deadlines = Deadlines(),
 }
   claim @last_event >= 0
   claim every id: Int {
@@ -124,7 +120,7 @@ fn Broker.visit_tables(edit self, edit visitor: Visitor) {
   @open_events.visit(edit visitor)
   @open_counts.visit(edit visitor)
   @tally.visit_tables(edit visitor)
-  @deadlines.visit(edit visitor)
+  @deadlines.visit_tables(edit visitor)
 }
 
 pub fn new() -> SharedState<Broker> { shared_state.new(Broker {}, Broker.visit_tables) }
@@ -466,14 +462,10 @@ fn Broker.pass_on(edit self, edit tx: Tx, id: Int) {
 
   event = @open_events.at(id)
   editor = event.passage.current_editor() else return @settle(edit tx, event.outcome())
-  deadline = event.passage.deadline
   debt = debts.debt_of(event.passage.value)
   @tell(edit tx, editor, :turn(event.turn()))
   @set_debt(id, debt)
-
-  if deadline < @next_deadline() { tx.wake_all(deadline_moved_up) }
-  @deadlines.push((deadline, id))
-  @drop_old_deadlines()
+  @deadlines.update(edit tx, @open_events, id)
 }
 
 fn Broker.set_debt(edit self, id: Int, debt: Debt) {
@@ -481,18 +473,6 @@ fn Broker.set_debt(edit self, id: Int, debt: Debt) {
   observers = @topics.get(event.topic)?.observers.size else 0
   @debts.update(event.topic, observers, from: event.debt, to: debt)
   event.debt = debt
-}
-
-// Nothing can be taken from the middle of the queue, so it's rebuilt once most of it is out of
-// date.
-fn Broker.drop_old_deadlines(edit self) {
-  if @deadlines.size() > 2 * @open_events.size() { @deadlines = deadlines_of(@open_events) }
-}
-
-fn deadlines_of(events: Table<Int, Event>) -> PriorityQueue<(MonotonicTime, Int)> {
-  var deadlines = PriorityQueue<(MonotonicTime, Int)>()
-  events.each((id, event) => deadlines.push((event.passage.deadline, id)))
-  deadlines
 }
 
 fn Broker.is_abandoned(self, event: Event) -> Bool {
@@ -510,21 +490,12 @@ pub fn Broker.rescue(edit self, edit tx: Tx, id: Int) {
 }
 
 // When `expire_turn` next has to be called.
-pub fn Broker.next_deadline(self) -> MonotonicTime {
-  (deadline, _) = @deadlines.first() else return MonotonicTime.distant_future()
-  deadline
-}
+pub fn Broker.next_deadline(self) -> MonotonicTime { @deadlines.next() }
 
 // Ends the turn that is most overdue, if any is. It ends just one so that other tasks get to run.
 pub fn Broker.expire_turn(edit self, edit tx: Tx) {
-  while @deadlines.first() is some((deadline, id)) {
-    if @open_events.get(id)?.passage.deadline == deadline {
-      if @open_events.at_to_edit(id).passage.expire(Clock.monotonic()) { @pass_on(edit tx, id) }
-      return
-    }
-
-    _ = @deadlines.pop()
-  }
+  id = @deadlines.skip_to_open_turn(@open_events) else return
+  if @open_events.at_to_edit(id).passage.expire(Clock.monotonic()) { @pass_on(edit tx, id) }
 }
 
 fn Broker.settle(edit self, edit tx: Tx, outcome: Outcome) {
@@ -557,7 +528,7 @@ fn Broker.settle(edit self, edit tx: Tx, outcome: Outcome) {
 
   @set_debt(outcome.event, Debt {})
   @open_events.remove(outcome.event)
-  @drop_old_deadlines()
+  @deadlines.update(edit tx, @open_events, outcome.event)
   @open_counts.at_to_edit(outcome.publisher) -= 1
   if @open_counts.at(outcome.publisher) == 0 { @open_counts.remove(outcome.publisher) }
 
