@@ -204,24 +204,14 @@ pub fn Broker.handle(edit self, edit tx: Tx, mod: Name, request: Request) fails 
 }
 
 pub fn Broker.tell(edit self, edit tx: Tx, mod: Name, message: Message) {
-  // A turn goes only to the editor that has it, and an outcome never goes to one mod alone.
-  proved require message is not :outcome(_)
-  proved require if message is :turn(turn) {
-    @is_turn_of(mod, turn.event) and identical(turn, @open_events.at(turn.event).turn())
-  }
-
+  // A turn is sent by `begin_turn`, and an outcome never goes to one mod alone.
+  proved require message is not :turn(_) | :outcome(_)
   claim Outboxes.send.calls.size == 1
   claim before Outboxes.send(_, _, receiver, line) {
     receiver == mod and line.value == message.line()
   }
 
-  line = if message is :turn(turn) {
-    @open_events.at_to_edit(turn.event).share_turn(message.line())
-  } else {
-    Frozen.of(message.line())
-  }
-
-  @outboxes.send(edit tx, mod, line)
+  @outboxes.send(edit tx, mod, Frozen.of(message.line()))
 }
 
 pub fn Broker.take_batch(edit self, mod: Name, size: Size) -> Batch {
@@ -432,11 +422,11 @@ fn check_size(trail: Trail) {
   }
 }
 
-// Sends an event to the editor whose turn has just begun, or settles it if there's none.
+// Gives an event to its next editor that's still there, or settles it if there's none.
 fn Broker.pass_on(edit self, edit tx: Tx, id: Int) {
   claim if @open_events.has(id) {
-    any Broker.tell(_, _, editor, message) returned _ {
-      @is_turn_of(editor, id) and message is :turn(turn) and turn.event == id
+    any Broker.begin_turn(_, _, editor, begun) returned _ {
+      begun == id and @is_turn_of(editor, id)
     }
   }
 
@@ -462,8 +452,23 @@ fn Broker.pass_on(edit self, edit tx: Tx, id: Int) {
 
   event = @open_events.at(id)
   editor = event.passage.current_editor() else return @settle(edit tx, event.outcome())
+  @begin_turn(edit tx, editor, id)
+}
+
+// Sends an editor its turn. It records that line in the event, for later editors to share, and
+// updates what the event owes and when it's due.
+fn Broker.begin_turn(edit self, edit tx: Tx, editor: Name, id: Int) {
+  // A turn goes only to the editor that has it.
+  proved require @is_turn_of(editor, id)
+  claim Outboxes.send.calls.size == 1
+  claim before Outboxes.send(_, _, receiver, line) {
+    receiver == editor and line.value == Message.turn((old @open_events).at(id).turn()).line()
+  }
+
+  edit event = @open_events.at_to_edit(id)
   debt = debts.debt_of(event.passage.value)
-  @tell(edit tx, editor, :turn(event.turn()))
+  line = event.share_turn(Message.turn(event.turn()).line())
+  @outboxes.send(edit tx, editor, line)
   @set_debt(id, debt)
   @deadlines.update(edit tx, @open_events, id)
 }

@@ -22,7 +22,7 @@ claim never uses Passage.answer except [Broker.answer]
 claim never uses Passage.skip except [Broker.pass_on]
 claim never uses Broker.settle except [Broker.pass_on]
 claim never uses Broker.announce except [Broker.settle]
-claim never uses Outboxes.send except [Broker.tell, Broker.announce]
+claim never uses Outboxes.send except [Broker.tell, Broker.begin_turn, Broker.announce]
 
 // No change is made before there's room for it, other than to make room.
 claim never uses shared_state.change except [memory.change, memory.cut_off]
