@@ -24,6 +24,9 @@ const max_event_size = 64 << 10
 const max_changes = 4096
 const max_trail_size = 1 << 20
 
+// A change copies each topic that it edits, and there may be no room to copy all of a mod's.
+const topics_per_change = 64
+
 // Wakes when `departures` has gone up.
 pub const editor_left: tasks.Notify = tasks.Notify.new()
 
@@ -73,7 +76,7 @@ pub type Broker {
   }
 
   // Only a mod's own request or departure changes a topic's order.
-  claim every method except [handle, subscribe, refresh, unsubscribe, unsubscribe_some, leave] {
+  claim every method except [handle, subscribe, refresh, unsubscribe, unsubscribe_some] {
     every topic: Name { identical(@topics.get(topic), (old @topics).get(topic)) }
   }
 
@@ -134,21 +137,12 @@ pub fn Broker.join(edit self, edit tx: Tx, mod: Name) -> Bool {
   true
 }
 
-// This and `leave` run as cleanups, which nothing retries, so they only remove rows. The events
-// that were waiting for the mod are left to `rescue`. Returns whether it has subscriptions left.
-pub fn Broker.unsubscribe_some(edit self, edit tx: Tx, mod: Name, count: Size) -> Bool {
-  claim before Broker.unsubscribe(_, _, leaver, _) { leaver == mod }
-
-  subscriptions = (@mods.get(mod) else return false).subscriptions.keys()
-  for subscription in subscriptions.first_items(count) { @unsubscribe(edit tx, mod, subscription) }
-  subscriptions.size > count
-}
-
-pub fn Broker.leave(edit self, edit tx: Tx, mod: Name) {
-  claim before Broker.unsubscribe(_, _, leaver, _) { leaver == mod }
+// Undoes `join`, once `unsubscribe_some` has taken the mod out of all of its topics. Both run as
+// cleanups, which nothing retries, so they only remove rows.
+pub fn Broker.leave(edit self, mod: Name) {
+  require not @has_subscriptions(mod)
   claim if (old @mods).has(mod) { Outboxes.close(mod: mod) called }
 
-  _ = @unsubscribe_some(edit tx, mod, max_subscriptions)
   @mods.remove(mod)
   @outboxes.close(mod)
 }
@@ -324,6 +318,21 @@ fn Broker.unsubscribe(edit self, edit tx: Tx, mod: Name, subscription: Subscript
 
   if topic.observers.is_empty() and topic.lineup.editors.is_empty() {
     @topics.remove(subscription.topic)
+  }
+}
+
+pub fn Broker.has_subscriptions(self, mod: Name) -> Bool {
+  @mods.get(mod) is some(found) and not found.subscriptions.is_empty()
+}
+
+// Takes a departing mod out of as many topics as one change has room for. The events that were
+// waiting for it are left to `rescue`.
+pub fn Broker.unsubscribe_some(edit self, edit tx: Tx, mod: Name) {
+  claim before Broker.unsubscribe(_, _, leaver, _) { leaver == mod }
+
+  subscriptions = @mods.at(mod).subscriptions.keys()
+  for subscription in subscriptions.first_items(topics_per_change) {
+    @unsubscribe(edit tx, mod, subscription)
   }
 }
 

@@ -11,6 +11,14 @@ fn join(mod: Name) {
   expect receive(mod) == [:ok]
 }
 
+fn leave(mod: Name) {
+  while shared_state.read(Bus, bus => bus.has_subscriptions(mod)) {
+    shared_state.change(Bus, (bus, tx) => bus.unsubscribe_some(edit tx, mod))
+  }
+
+  shared_state.change(Bus, (bus, _) => bus.leave(mod))
+}
+
 fn receive(mod: Name) -> List<Message> {
   batch = shared_state.change(Bus, (bus, _) => bus.take_batch(mod, 1 << 30))
   batch.bytes().utf8_lossy().lines().map(line => json.decode<Message>(line))
@@ -162,7 +170,7 @@ test "an editor that comes back before its event has moved on doesn't get its tu
   mods = join_editors(1)
   join("game")
   send("game", hit())
-  shared_state.change(Bus, (bus, tx) => bus.leave(edit tx, mods[0]))
+  leave(mods[0])
   _ = join_editors(1)
   expect send(mods[0], amend_first(Map())) fails Refusal { reason: :not_your_turn, .. }
 
@@ -175,7 +183,7 @@ test "rescuing an event that has moved on or settled in the meantime does nothin
   mods = join_editors(each(1, 2))
   join("game")
   send("game", hit())
-  shared_state.change(Bus, (bus, tx) => bus.leave(edit tx, mods[0]))
+  leave(mods[0])
   expect shared_state.read(Bus, bus => bus.abandoned_events()) == [1]
 
   _ = tasks.sleep(100ms)
@@ -383,7 +391,7 @@ fn take_step(edit model: Model, step: Step) {
     :unsubscribe(player, kind, role) =>
       send_to_both(edit model, player.name, :unsubscribe(Subscription { topic: kind.name, role }))
     :connect_or_leave(player) => if model.inboxes.has(player.name) {
-      shared_state.change(Bus, (bus, tx) => bus.leave(edit tx, player.name))
+      leave(player.name)
       model.leave(player.name)
     } else {
       expect shared_state.change(Bus, (bus, tx) => bus.join(edit tx, player.name))

@@ -11,7 +11,6 @@ import ./outbox
 import ./protocol { Goodbye, GoodbyeReason, Message, Refusal, Request, max_line_size }
 
 const batch_size = 64 << 10
-const topics_per_change = 64
 
 // A mod whose socket takes nothing for this long has stopped reading.
 const max_pause = 1s
@@ -24,19 +23,22 @@ pub const options: listener.Options = listener.Options {
   memory_per_connection: 4 * max_line_size,
 }
 
-// However a connection ends, its Session is dropped, and so the mod leaves.
+// However its connection ends, a mod goes in two steps. It's out of its topics as soon as it's no
+// longer heard, so that no event waits for it. It keeps its name and its outbox until its Session
+// ends, which may be a few seconds later, so that its last messages can be written.
+unique type Hearing { mod: Name } cleanup unsubscribe_all(mod)
 unique type Session { mod: Name } cleanup leave(mod)
 
-fn leave(mod: Name) { memory.change((bus, tx) => bus.leave(edit tx, mod)) }
-
-// A mod that's no longer heard is out of its topics at once, though its Session may last a few more
-// seconds while its outbox is written.
-unique type Hearing { mod: Name } cleanup unsubscribe_all(mod)
-
-// A change copies each topic that it edits, and there may be no room to copy them all. No other
-// task runs between these changes.
+// No other task runs between these changes.
 fn unsubscribe_all(mod: Name) {
-  while memory.change((bus, tx) => bus.unsubscribe_some(edit tx, mod, topics_per_change)) {}
+  while shared_state.read(Bus, bus => bus.has_subscriptions(mod)) {
+    memory.change((bus, tx) => bus.unsubscribe_some(edit tx, mod))
+  }
+}
+
+fn leave(mod: Name) {
+  unsubscribe_all(mod)  // This has work to do only if the Hearing's cleanup panicked.
+  memory.change((bus, _) => bus.leave(mod))
 }
 
 pub fn handle_connection(edit connection: listener.Connection) {
