@@ -76,7 +76,7 @@ pub type Broker {
   }
 
   // Only a mod's own request or departure changes a topic's order.
-  claim every method except [handle, subscribe, refresh, unsubscribe, unsubscribe_some] {
+  claim every method except [handle, subscribe, publish, refresh, unsubscribe, unsubscribe_some] {
     every topic: Name { identical(@topics.get(topic), (old @topics).get(topic)) }
   }
 
@@ -177,18 +177,12 @@ pub fn Broker.handle(edit self, edit tx: Tx, mod: Name, request: Request) fails 
 
   match request {
     :hello(_) => fail Refusal { reason: :already_named }
-    :subscribe(subscribe) => {
-      if subscribe.role == :observer { @refresh(subscribe.topic) }
-      @subscribe(edit tx, mod, subscribe)
-    }
+    :subscribe(subscribe) => @subscribe(edit tx, mod, subscribe)
     :unsubscribe(subscription) => {
       @tell(edit tx, mod, :ok)
       @unsubscribe(edit tx, mod, subscription)
     }
-    :publish(publish) => {
-      @refresh(publish.topic)
-      @publish(edit tx, mod, publish)
-    }
+    :publish(publish) => @publish(edit tx, mod, publish)
     :pass(pass) => @answer(edit tx, mod, pass.event, :pass)
     :amend(amend) =>
       @answer(edit tx, mod, amend.event, :amend(amend.set, amend.adjust, amend.remove))
@@ -222,15 +216,22 @@ pub fn Broker.mark_stuck(edit self, mod: Name) { @outboxes.mark_stuck(mod) }
 
 fn Broker.is_stale(self, topic: Name) -> Bool { @topics.get(topic)?.lineup.is_stale == true }
 
-// Places a topic's editors afresh, if a departure has called for that.
+// Places a topic's editors afresh, if a departure has called for that. Call it before their order
+// is shown to a mod, or given to an event.
 fn Broker.refresh(edit self, topic: Name) {
-  claim not @is_stale(topic) and is_permutation(@editors_of(topic), (old self).editors_of(topic))
-  claim every other: Name {
-    is_refreshed = other == topic and (old self).is_stale(topic)
-    is_refreshed or identical(@topics.get(other), (old @topics).get(other))
-  }
+  claim @has_only_refreshed(old self, topic)
 
   if @is_stale(topic) { @topics.at_to_edit(topic).lineup.refresh() }
+}
+
+// Whether the topics are as they were earlier, except that this one is no longer stale.
+spec fn Broker.has_only_refreshed(self, earlier: Broker, topic: Name) -> Bool {
+  not @is_stale(topic)
+    and is_permutation(@editors_of(topic), earlier.editors_of(topic))
+    and every other: Name {
+      is_refreshed = other == topic and earlier.is_stale(topic)
+      is_refreshed or identical(@topics.get(other), earlier.topics.get(other))
+    }
 }
 
 fn Broker.subscribe(edit self, edit tx: Tx, mod: Name, request: Subscribe) {
@@ -246,9 +247,15 @@ fn Broker.subscribe(edit self, edit tx: Tx, mod: Name, request: Subscribe) {
       and identical(editor, declared_by(mod, request))
   }
 
+  // An observer changes no order, unless that was due to be refreshed.
+  claim if succeeds { not @is_stale(request.topic) }
+  claim if request.role == :observer {
+    is_permutation(@editors_of(request.topic), (old self).editors_of(request.topic))
+  }
+
   claim every topic: Name {
-    is_declared = topic == request.topic and request.role == :editor
-    is_declared or identical(@editors_of(topic), (old self).editors_of(topic))
+    is_placed = topic == request.topic and (request.role == :editor or (old self).is_stale(topic))
+    is_placed or identical(@editors_of(topic), (old self).editors_of(topic))
   }
 
   edit subscriptions = @mods.at_to_edit(mod).subscriptions
@@ -275,7 +282,8 @@ fn Broker.subscribe(edit self, edit tx: Tx, mod: Name, request: Subscribe) {
     }
   }
 
-  editors = topic.lineup.names()
+  @refresh(request.topic)
+  editors = @topics.at(request.topic).lineup.names()
   if editors.size > max_editors { fail Refusal { reason: :too_many_editors } }
   @tell(edit tx, mod, :subscribed(Subscribed { topic: request.topic, editors }))
 }
@@ -343,22 +351,23 @@ fn Broker.is_editor_of(self, mod: Name, event: Event) -> Bool {
 }
 
 fn Broker.publish(edit self, edit tx: Tx, mod: Name, request: Publish) {
-  proved require not @is_stale(request.topic)
+  claim @has_only_refreshed(old self, request.topic)
 
   // An event starts as it was published, with all of its topic's editors ahead of it, in order.
   claim if succeeds { Broker.pass_on(id: @last_event) called }
   claim before Broker.pass_on(broker, _, id) {
     event = broker.open_events.at(id)
-    event.topic == request.topic
+    broker.has_only_refreshed(old self, request.topic)
+      and event.topic == request.topic
       and event.publisher == mod
-      and event.passage.editors.value
-        == (old self).editors_of(request.topic).map(editor => editor.name)
+      and event.passage.editors.value == broker.editors_of(request.topic).map(editor => editor.name)
       and event.passage.verdicts.is_empty()
       and event.passage.cancellation is none
       and identical(event.passage.trail.original, request.fields)
       and event.passage.turn_length == Duration.from_ms(request.deadline_ms)
   }
 
+  @refresh(request.topic)
   lineup = @topics.get(request.topic)?.lineup else Lineup()
   passage =
     Passage(lineup, request.fields, Duration.from_ms(request.deadline_ms), Clock.monotonic())
