@@ -7,8 +7,10 @@ pub type Priority = Int where -1000 <= it <= 1000
 // An editor's declaration: it has to run before some mods, and after others.
 pub data Editor { name: Name, before: Set<Name>, after: Set<Name>, priority: Priority }
 
+pub type Editors = List<Frozen<Editor>>
+
 // Editors of which each must precede the next, and the last must precede the first.
-pub data Circle { editors: List<Frozen<Editor>> }
+pub data Circle { editors: Editors }
 
 // The last case orders two editors around a third mod, whether or not it's there. Without it, a
 // circle through an absent mod would be accepted, and that mod would be refused when it came.
@@ -46,7 +48,8 @@ spec fn none_overrules(editors: [Frozen<Editor>], others: [Frozen<Editor>]) -> B
   }
 }
 
-spec fn none_outranks(editors: [Frozen<Editor>], others: [Frozen<Editor>]) -> Bool {
+// None of these editors has a higher priority than any of the others.
+spec fn none_is_higher(editors: [Frozen<Editor>], others: [Frozen<Editor>]) -> Bool {
   every one in editors {
     every other in others { one.priority <= other.priority }
   }
@@ -64,9 +67,26 @@ spec fn none_must_precede(later: [Frozen<Editor>], earlier: [Frozen<Editor>]) ->
   }
 }
 
+spec fn is_farthest_from_0(at: Int, editors: [Frozen<Editor>]) -> Bool {
+  editors.get(at) is some(leader)
+    and every one in editors { one.priority.abs() <= leader.priority.abs() }
+}
+
+spec fn is_circle_among(circle: [Frozen<Editor>], editors: [Frozen<Editor>]) -> Bool {
+  is_circle(circle) and every one in circle { editors.count_of(one) > 0 }
+}
+
+// Whether `placed` and then `waiting` go by priority, and no declaration will upset that.
+spec fn stays_by_priority(placed: [Frozen<Editor>], waiting: [Frozen<Editor>]) -> Bool {
+  is_by_priority(placed)
+    and is_by_priority(waiting)
+    and none_is_higher(waiting, placed)
+    and none_overrules(waiting, waiting)
+}
+
 // A topic's editors, in the order that they run.
 pub type Lineup {
-  pub readonly editors: List<Frozen<Editor>> = [],
+  pub readonly editors: Editors = [],
   pub readonly is_stale: Bool = false,  // whether it needs a `refresh` before it's used
 }
   claim is_honored(@editors)
@@ -92,90 +112,16 @@ pub fn Lineup.declare(edit self, editor: Editor) fails Circle {
   @is_stale = false
 }
 
-// Returns the editors in order of rank, with `editor` in place of any that has its name.
-fn Lineup.editors_with(self, editor: Editor) -> List<Frozen<Editor>> {
+// Returns the editors, with `editor` in place of any that has its name.
+fn Lineup.editors_with(self, editor: Editor) -> Editors {
   claim is_permutation(
     result,
     @editors.filter(other => other.name != editor.name) + [Frozen.of(editor)],
   )
-  claim if none_overrules(result, result) { is_by_priority(result) }
 
   var editors = @editors.filter(other => other.name != editor.name)
   editors.push(Frozen.of(editor))
-  ranked(editors)
-}
-
-// Sorts editors by the priority that they run at, then by their own, and then by name.
-fn ranked(take editors: List<Frozen<Editor>>) -> List<Frozen<Editor>> {
-  claim is_permutation(result, old editors)
-  claim if none_overrules(result, result) { is_by_priority(result) }
-
-  // With no negative priority, editors only move up, and `arrange` does that in half the time.
-  moved = if editors.any(one => one.priority < 0) { moved_priorities(editors) } else { Map() }
-  editors.sort_by(editor => {
-    runs_at = moved.get(editor.name) else editor.priority
-    (-runs_at, -editor.priority, editor.name[..])
-  })
-
   editors
-}
-
-// Returns the priority that each editor runs at, if that isn't its own.
-//
-// Of the editors that are waiting, the farthest from 0 keeps its priority. If that's positive, all
-// that must precede it move up to it, and if it's negative, all that must follow it move down.
-fn moved_priorities(editors: [Frozen<Editor>]) -> Map<Name, Priority> {
-  claim if none_overrules(editors, editors) { result.is_empty() }
-
-  // An editor gives way only to one whose priority is at least as far from 0.
-  claim every name, runs_at in result {
-    (any one in editors { one.name == name and one.priority.abs() <= runs_at.abs() })
-      and any leader in editors { leader.priority == runs_at }
-  }
-
-  var moved = Map<Name, Priority>(), waiting = List.filled_by(editors.size, at => at)
-  while waiting.find_max_by(at => (editors[at].priority.abs(), editors[at].priority))
-      is some(next) {
-    invariant every at in waiting { 0 <= at < editors.size }
-
-    leader = waiting.swap_remove(next)
-    priority = editors[leader].priority
-    if priority == 0 { break }
-    for at in take_pulled(editors, leader, edit waiting) {
-      if editors[at].priority != priority { moved[editors[at].name] = priority }
-    }
-  }
-
-  moved
-}
-
-// Takes from `waiting` the editors that `leader` pulls along, directly or through others. Each is a
-// position in `editors`.
-fn take_pulled(editors: [Frozen<Editor>], leader: Int, edit waiting: List<Int>) -> List<Int> {
-  proved require 0 <= leader < editors.size and every at in waiting {
-    0 <= at < editors.size and editors[at].priority.abs() <= editors[leader].priority.abs()
-  }
-
-  claim every at in waiting { (old waiting).has(at) }
-  claim every at in result { at == leader or (old waiting).has(at) }
-  claim if none_overrules(editors, editors) {
-    every at in result { editors[at].priority == editors[leader].priority }
-  }
-
-  var pulled: List<Int> = [leader], done = 0
-  while pulled.get(done) is some(puller) {
-    done += 1
-    found = waiting.filter(at => if editors[leader].priority > 0 {
-      must_precede(editors[at].value, editors[puller].value)
-    } else {
-      must_precede(editors[puller].value, editors[at].value)
-    })
-
-    waiting.retain(at => not found.has(at))
-    pulled.extend(found)
-  }
-
-  pulled
 }
 
 // The others keep their order, so a mod that crashes doesn't reshuffle the rest. But one that ran
@@ -193,7 +139,7 @@ pub fn Lineup.withdraw(edit self, mod: Name) {
 pub fn Lineup.refresh(edit self) {
   claim is_permutation(@editors, old @editors) and not @is_stale
 
-  @editors = arrange(ranked(@editors)) catch _ { panic("editors in an order have no circle") }
+  @editors = arrange(@editors) catch _ { panic("editors in an order have no circle") }
   @is_stale = false
 }
 
@@ -217,51 +163,152 @@ pub proof fn each_mod_runs_where_it_asked(lineup: Lineup, mine: Size, theirs: Si
   }
 }
 
-// Takes the editors in turn, and places each one after first placing those that must precede it.
-fn arrange(editors: [Frozen<Editor>]) -> List<Frozen<Editor>> fails Circle {
-  claim if succeeds { is_honored(result) and is_permutation(result, editors) }
-  spec keeps_priorities = is_by_priority(editors) and none_overrules(editors, editors)
+// Puts editors in the order that they run.
+fn arrange(take editors: Editors) -> Editors fails Circle {
+  claim if succeeds { is_honored(result) and is_permutation(result, old editors) }
+  spec keeps_priorities = none_overrules(old editors, old editors)
   claim if succeeds and keeps_priorities { is_by_priority(result) }
+  claim if fails Circle(circle) { is_circle_among(circle.editors, old editors) }
 
-  claim if fails Circle(circle) {
-    is_circle(circle.editors) and every one in circle.editors { editors.count_of(one) > 0 }
+  var (placed, back) = front_and_back(editors)
+  while not back.is_empty() {
+    invariant is_permutation(placed + back, old editors)
+    invariant is_honored(placed) and none_must_precede(back, placed)
+    invariant every one in back { (old editors).count_of(one) > 0 }
+    invariant if keeps_priorities { stays_by_priority(placed, back) }
+
+    place_first(edit back, edit placed)
   }
 
-  // This is a depth-first search, in which each editor on `path` is waiting for the next.
-  var placed = List<Frozen<Editor>>(), path = List<Frozen<Editor>>(), unvisited = copy editors
-  loop {
-    invariant is_permutation(placed + path + unvisited, editors)
+  placed
+}
+
+// This is the rule of priority. Of the editors that are waiting, the one whose priority is farthest
+// from 0 goes next: to the back if that's negative, and otherwise to the front. It takes along any
+// that a declaration puts in its way, which README.md says then run at its priority.
+//
+// The front is in its final order. The back has yet to be placed by its declarations.
+fn front_and_back(take editors: Editors) -> (Editors, Editors) fails Circle {
+  // An editor gives way only to one whose priority is at least as far from 0.
+  claim before place_first(waiting, _) { is_farthest_from_0(0, waiting) }
+  claim before take_lowest(waiting) { is_farthest_from_0(waiting.size - 1, waiting) }
+
+  claim if succeeds { is_permutation(result.0 + result.1, old editors) }
+  claim if succeeds {
+    is_honored(result.0) and none_must_precede(result.1, result.0)
+  }
+
+  spec keeps_priorities = none_overrules(old editors, old editors)
+  claim if succeeds and keeps_priorities { stays_by_priority(result.0, result.1) }
+  claim if fails Circle(circle) { is_circle_among(circle.editors, old editors) }
+
+  var waiting = by_priority(editors), front = Editors(), back = Editors()
+  while not waiting.is_empty() {
+    invariant is_permutation(front + waiting + back, old editors)
+    invariant is_honored(front) and is_by_priority(waiting)
+    invariant none_must_precede(waiting, front)
+    invariant none_must_precede(back, front) and none_must_precede(back, waiting)
+    invariant if keeps_priorities { is_by_priority(front) and none_is_higher(waiting, front) }
+    invariant if keeps_priorities {
+      is_by_priority(back) and none_is_higher(back, front) and none_is_higher(back, waiting)
+    }
+
+    if waiting[0].priority >= -waiting[waiting.size - 1].priority {
+      place_first(edit waiting, edit front)
+    } else {
+      back = take_lowest(edit waiting) + back
+    }
+  }
+
+  (front, back)
+}
+
+// Sorts editors from the highest priority to the lowest, and then by name.
+fn by_priority(take editors: Editors) -> Editors {
+  claim is_permutation(result, old editors) and is_by_priority(result)
+
+  editors.sort_by(editor => (-editor.priority, editor.name[..]))
+  editors
+}
+
+// Takes the editors of the lowest priority, and all that must follow them, directly or through
+// others.
+fn take_lowest(edit waiting: Editors) -> Editors {
+  proved require not waiting.is_empty() and is_by_priority(waiting)
+  claim is_permutation(waiting + result, old waiting)
+  claim is_by_priority(waiting) and is_by_priority(result)
+  claim none_must_precede(result, waiting)
+  spec keeps_priorities = none_overrules(old waiting, old waiting)
+  claim if keeps_priorities { none_is_higher(result, waiting) }
+
+  lowest = waiting[waiting.size - 1].priority
+  var taken = waiting.split_off(waiting.partition_point(one => one.priority > lowest)), done = 0
+  while done < taken.size {
+    invariant is_permutation(waiting + taken, old waiting) and is_by_priority(waiting)
+    invariant none_must_precede(taken[..done], waiting)
+    invariant if keeps_priorities {
+      every one in taken { one.priority == lowest }
+    }
+
+    taken.append(take_followers(taken[done].value, edit waiting))
+    done += 1
+  }
+
+  by_priority(taken)
+}
+
+fn take_followers(leader: Editor, edit waiting: Editors) -> Editors {
+  claim is_permutation(waiting + result, old waiting)
+  claim if is_by_priority(old waiting) { is_by_priority(waiting) }
+  claim every one in result { must_precede(leader, one.value) }
+  claim every one in waiting { not must_precede(leader, one.value) }
+
+  var followers = Editors()
+  for at in reverse 0..waiting.size {
+    if must_precede(leader, waiting[at].value) { followers.push(waiting.remove(at)) }
+  }
+
+  followers
+}
+
+// Places the first editor that's waiting, after first placing all that must precede it.
+fn place_first(edit waiting: Editors, edit placed: Editors) fails Circle {
+  proved require not waiting.is_empty()
+    and is_honored(placed)
+    and none_must_precede(waiting, placed)
+  claim if succeeds { is_honored(placed) and none_must_precede(waiting, placed) }
+  claim if succeeds { is_permutation(placed + waiting, old placed + old waiting) }
+  claim every one in waiting { (old waiting).count_of(one) > 0 }
+  claim if is_by_priority(old waiting) { is_by_priority(waiting) }
+  spec keeps_priorities = stays_by_priority(old placed, old waiting)
+  claim if succeeds and keeps_priorities { stays_by_priority(placed, waiting) }
+  claim if fails Circle(circle) { is_circle_among(circle.editors, old waiting) }
+
+  // This is a depth-first search, in which each editor on `path` has to follow the next.
+  var path: Editors = [waiting.remove(0)]
+  while not path.is_empty() {
+    invariant is_permutation(placed + path + waiting, old placed + old waiting)
+    invariant every one in path { (old waiting).count_of(one) > 0 }
+    invariant every one in waiting { (old waiting).count_of(one) > 0 }
     invariant is_honored(placed)
-    invariant none_must_precede(path, placed) and none_must_precede(unvisited, placed)
+    invariant none_must_precede(path, placed) and none_must_precede(waiting, placed)
     invariant every i in 1..path.size { must_precede(path[i].value, path[i - 1].value) }
+    invariant if is_by_priority(old waiting) { is_by_priority(waiting) }
 
     // Unless a priority is overruled, `path` only has editors of the highest that's left.
-    invariant if keeps_priorities { is_by_priority(placed) and is_by_priority(unvisited) }
+    invariant if keeps_priorities { stays_by_priority(placed, waiting) }
+    invariant if keeps_priorities { none_is_higher(path, placed) and none_is_higher(path, path) }
     invariant if keeps_priorities {
-      none_outranks(path, placed) and none_outranks(unvisited, placed)
-    }
-
-    invariant if keeps_priorities { none_outranks(path, path) and none_outranks(unvisited, path) }
-    invariant if keeps_priorities {
-      none_overrules(unvisited, path) and none_overrules(unvisited, unvisited)
-    }
-
-    if path.is_empty() {
-      if unvisited.is_empty() { return placed }
-      path.push(unvisited.remove(0))
+      none_is_higher(waiting, path) and none_overrules(waiting, path)
     }
 
     editor = path[path.size - 1]
     if path.find_where(other => must_precede(other.value, editor.value)) is some(start) {
-      prove every one in path { editors.count_of(one) > 0 } by {
-        permutation_count_of(placed + path + unvisited, editors, one)
-      }
-
       fail Circle { editors: path[start..].reversed() }
     }
 
-    if unvisited.find_where(other => must_precede(other.value, editor.value)) is some(at) {
-      path.push(unvisited.remove(at))
+    if waiting.find_where(other => must_precede(other.value, editor.value)) is some(at) {
+      path.push(waiting.remove(at))
     } else {
       placed.push(path.remove(path.size - 1))
     }

@@ -300,6 +300,8 @@ test "a priority gives way only to one as far from 0, and only while it has to" 
 
 test "with no negative priority, editors only move up to make way" (drawing: Drawing) {
   editors = editors_in(drawing).map(one => Editor { ..one, priority: one.priority.abs() })
-  by_own_priority = editors.sorted_by(one => (-one.priority, one.name)).map(one => Frozen.of(one))
-  expect order_of(editors) == arrange(by_own_priority).map(one => one.name)
+  var waiting = editors.sorted_by(one => (-one.priority, one.name)).map(one => Frozen.of(one))
+  var placed = Editors()
+  while not waiting.is_empty() { place_first(edit waiting, edit placed) }
+  expect order_of(editors) == placed.map(one => one.name)
 }
