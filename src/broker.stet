@@ -8,8 +8,9 @@ import ./conflicts { Tally }
 import ./deadlines { Deadlines }
 import ./debts { Debt, Debts }
 import ./event { Event }
+import ./lineup { Lineup }
 import ./name { Name }
-import ./order { Editor, Lineup }
+import ./order { Editor }
 import ./outbox { Batch, Outboxes }
 import ./passage { Answer, AnswerError, Passage }
 import ./protocol {

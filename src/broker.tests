@@ -263,7 +263,7 @@ type Stat = damage | speed
 type Known = a | b | c | absent
 type Declaration = before(Known) | after(Known)
 type Declarations = List<Declaration> where it.size <= 2
-type Rank = Int where -1 <= it <= 1
+type SmallPriority = Int where -1 <= it <= 1
 type Age = Int where 0 <= it <= 2
 type Ticks = Int where 1 <= it <= 3
 
@@ -296,7 +296,7 @@ type Move = pass | cancel(has_reason: Bool) | amend(Writes, Tweaks)
 // An answer is to the event that's `age` before the latest, and by default from whoever has its
 // turn. In a fight, each editor of a new event overwrites the one before it, unless it tweaks.
 type Step =
-  | edit_topic(Player, Kind, Declarations, Rank)
+  | edit_topic(Player, Kind, Declarations, SmallPriority)
   | observe(Player, Kind)
   | unsubscribe(Player, Kind, protocol.Role)
   | connect_or_leave(Player)
@@ -339,7 +339,7 @@ fn Move.request(self, event: Int) -> Request {
   }
 }
 
-fn editor_subscription(kind: Kind, declarations: Declarations, priority: Rank) -> Request {
+fn editor_subscription(kind: Kind, declarations: Declarations, priority: SmallPriority) -> Request {
   var before = List<Name>(), after = List<Name>()
   for declaration in declarations {
     match declaration {

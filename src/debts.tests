@@ -1,4 +1,5 @@
-import ./order { Editor, Lineup }
+import ./lineup { Lineup }
+import ./order { Editor }
 
 test "an event owes its later turns, and its outcome to whoever observes by then" {
   var lineup = Lineup(), debts = Debts()

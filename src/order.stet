@@ -25,146 +25,8 @@ pub fn must_precede(first: Editor, second: Editor) -> Bool {
     or first.before.has_any(second.after)
 }
 
-// No editor must precede one that's ahead of it, or itself.
-pub spec fn is_honored(editors: [Frozen<Editor>]) -> Bool {
-  every j in 0..editors.size {
-    every i in 0..=j { not must_precede(editors[j].value, editors[i].value) }
-  }
-}
-
-// No editor is ahead of one with a higher priority.
-spec fn is_by_priority(editors: [Frozen<Editor>]) -> Bool {
-  every j in 0..editors.size {
-    every i in 0..j { editors[i].priority >= editors[j].priority }
-  }
-}
-
-// None of these editors must precede one of the others that has a higher priority.
-spec fn none_overrules(editors: [Frozen<Editor>], others: [Frozen<Editor>]) -> Bool {
-  every one in editors {
-    every other in others {
-      if must_precede(one.value, other.value) { one.priority >= other.priority }
-    }
-  }
-}
-
-// None of these editors has a higher priority than any of the others.
-spec fn none_is_higher(editors: [Frozen<Editor>], others: [Frozen<Editor>]) -> Bool {
-  every one in editors {
-    every other in others { one.priority <= other.priority }
-  }
-}
-
-spec fn is_circle(editors: [Frozen<Editor>]) -> Bool {
-  editors.size > 0
-    and must_precede(editors[editors.size - 1].value, editors[0].value)
-    and every i in 1..editors.size { must_precede(editors[i - 1].value, editors[i].value) }
-}
-
-spec fn none_must_precede(later: [Frozen<Editor>], earlier: [Frozen<Editor>]) -> Bool {
-  every one in later {
-    every other in earlier { not must_precede(one.value, other.value) }
-  }
-}
-
-spec fn is_farthest_from_0(at: Int, editors: [Frozen<Editor>]) -> Bool {
-  editors.get(at) is some(leader)
-    and every one in editors { one.priority.abs() <= leader.priority.abs() }
-}
-
-spec fn is_circle_among(circle: [Frozen<Editor>], editors: [Frozen<Editor>]) -> Bool {
-  is_circle(circle) and every one in circle { editors.count_of(one) > 0 }
-}
-
-// Whether `placed` and then `waiting` go by priority, and no declaration will upset that.
-spec fn stays_by_priority(placed: [Frozen<Editor>], waiting: [Frozen<Editor>]) -> Bool {
-  is_by_priority(placed)
-    and is_by_priority(waiting)
-    and none_is_higher(waiting, placed)
-    and none_overrules(waiting, waiting)
-}
-
-// A topic's editors, in the order that they run.
-pub type Lineup {
-  pub readonly editors: Editors = [],
-  pub readonly is_stale: Bool = false,  // whether it needs a `refresh` before it's used
-}
-  claim is_honored(@editors)
-  claim if none_overrules(@editors, @editors) and not @is_stale { is_by_priority(@editors) }
-  claim @editors.all_distinct(editor => editor.name)
-
-pub fn Lineup.new() -> Lineup { Lineup {} }
-
-pub fn Lineup.names(self) -> List<Name> { @editors.map(editor => editor.name) }
-
-// Adds an editor, or replaces its declaration. The order doesn't depend on who declared first.
-pub fn Lineup.declare(edit self, editor: Editor) fails Circle {
-  claim if succeeds { is_permutation(@editors, (old self).editors_with(editor)) }
-  claim if succeeds { not @is_stale } else { identical(self, old self) }
-
-  // A refusal names a real circle, among the editors that the topic would have had.
-  claim if fails Circle(circle) {
-    is_circle(circle.editors)
-      and every one in circle.editors { @editors_with(editor).count_of(one) > 0 }
-  }
-
-  @editors = arrange(@editors_with(editor))
-  @is_stale = false
-}
-
-// Returns the editors, with `editor` in place of any that has its name.
-fn Lineup.editors_with(self, editor: Editor) -> Editors {
-  claim is_permutation(
-    result,
-    @editors.filter(other => other.name != editor.name) + [Frozen.of(editor)],
-  )
-
-  var editors = @editors.filter(other => other.name != editor.name)
-  editors.push(Frozen.of(editor))
-  editors
-}
-
-// The others keep their order, so a mod that crashes doesn't reshuffle the rest. But one that ran
-// out of rank may have been all that kept another from its own priority. That's left to
-// `refresh`, since a mod can leave a thousand topics at once.
-pub fn Lineup.withdraw(edit self, mod: Name) {
-  claim identical(@editors, (old @editors).filter(editor => editor.name != mod))
-  claim if is_by_priority(old @editors) { @is_stale == old @is_stale }
-
-  if runs_out_of_rank(@editors, mod) { @is_stale = true }
-  @editors.retain(editor => editor.name != mod)
-}
-
-// Places the editors afresh.
-pub fn Lineup.refresh(edit self) {
-  claim is_permutation(@editors, old @editors) and not @is_stale
-
-  @editors = arrange(@editors) catch _ { panic("editors in an order have no circle") }
-  @is_stale = false
-}
-
-// Whether a mod runs behind a lower priority, or ahead of a higher one.
-fn runs_out_of_rank(editors: [Frozen<Editor>], mod: Name) -> Bool {
-  at = editors.find_where(editor => editor.name == mod) else return false
-  priority = editors[at].priority
-  editors[..at].any(other => other.priority < priority)
-    or editors[at + 1..].any(other => other.priority > priority)
-}
-
-// What a mod's author counts on, said without `must_precede`.
-pub proof fn each_mod_runs_where_it_asked(lineup: Lineup, mine: Size, theirs: Size) {
-  require mine < lineup.editors.size and theirs < lineup.editors.size
-  claim if lineup.editors[mine].before.has(lineup.names()[theirs]) { mine < theirs }
-  claim if lineup.editors[mine].after.has(lineup.names()[theirs]) { theirs < mine }
-
-  // That goes for two editors on either side of a mod that isn't there, too.
-  claim every third in lineup.editors[mine].before {
-    if lineup.editors[theirs].after.has(third) { mine < theirs }
-  }
-}
-
 // Puts editors in the order that they run.
-fn arrange(take editors: Editors) -> Editors fails Circle {
+pub fn arrange(take editors: Editors) -> Editors fails Circle {
   claim if succeeds { is_honored(result) and is_permutation(result, old editors) }
   spec keeps_priorities = none_overrules(old editors, old editors)
   claim if succeeds and keeps_priorities { is_by_priority(result) }
@@ -313,4 +175,65 @@ fn place_first(edit waiting: Editors, edit placed: Editors) fails Circle {
       placed.push(path.remove(path.size - 1))
     }
   }
+}
+
+// The rest are terms for the claims.
+
+// No editor must precede one that's ahead of it, or itself.
+pub spec fn is_honored(editors: [Frozen<Editor>]) -> Bool {
+  every j in 0..editors.size {
+    every i in 0..=j { not must_precede(editors[j].value, editors[i].value) }
+  }
+}
+
+// No editor is ahead of one with a higher priority.
+pub spec fn is_by_priority(editors: [Frozen<Editor>]) -> Bool {
+  every j in 0..editors.size {
+    every i in 0..j { editors[i].priority >= editors[j].priority }
+  }
+}
+
+// None of these editors must precede one of the others that has a higher priority.
+pub spec fn none_overrules(editors: [Frozen<Editor>], others: [Frozen<Editor>]) -> Bool {
+  every one in editors {
+    every other in others {
+      if must_precede(one.value, other.value) { one.priority >= other.priority }
+    }
+  }
+}
+
+// None of these editors has a higher priority than any of the others.
+spec fn none_is_higher(editors: [Frozen<Editor>], others: [Frozen<Editor>]) -> Bool {
+  every one in editors {
+    every other in others { one.priority <= other.priority }
+  }
+}
+
+pub spec fn is_circle(editors: [Frozen<Editor>]) -> Bool {
+  editors.size > 0
+    and must_precede(editors[editors.size - 1].value, editors[0].value)
+    and every i in 1..editors.size { must_precede(editors[i - 1].value, editors[i].value) }
+}
+
+spec fn none_must_precede(later: [Frozen<Editor>], earlier: [Frozen<Editor>]) -> Bool {
+  every one in later {
+    every other in earlier { not must_precede(one.value, other.value) }
+  }
+}
+
+spec fn is_farthest_from_0(at: Int, editors: [Frozen<Editor>]) -> Bool {
+  editors.get(at) is some(leader)
+    and every one in editors { one.priority.abs() <= leader.priority.abs() }
+}
+
+spec fn is_circle_among(circle: [Frozen<Editor>], editors: [Frozen<Editor>]) -> Bool {
+  is_circle(circle) and every one in circle { editors.count_of(one) > 0 }
+}
+
+// Whether `placed` and then `waiting` go by priority, and no declaration will upset that.
+spec fn stays_by_priority(placed: [Frozen<Editor>], waiting: [Frozen<Editor>]) -> Bool {
+  is_by_priority(placed)
+    and is_by_priority(waiting)
+    and none_is_higher(waiting, placed)
+    and none_overrules(waiting, waiting)
 }

@@ -1,3 +1,4 @@
+import ./lineup { Lineup }
 import ./model as plain { Member }
 import ./protocol { Subscribe }
 
@@ -140,8 +141,8 @@ test "when any other editor leaves, the rest keep their order" {
 
 type Mod = a | b | c | d | e
 type Few = List<Mod> where it.size <= 2
-type Rank = Int where -1 <= it <= 1
-type Step = declare(mod: Mod, before: Few, after: Few, priority: Rank) | withdraw(Mod)
+type SmallPriority = Int where -1 <= it <= 1
+type Step = declare(mod: Mod, before: Few, after: Few, priority: SmallPriority) | withdraw(Mod)
 
 // Each pair of names that a declaration puts in order, whether or not they're both editors.
 fn declared_pairs(editors: [Editor]) -> List<(Name, Name)> {
@@ -240,10 +241,10 @@ test "a lineup honors every declaration, and refuses just the circular ones" (st
 type Link = after | before | around_absent
 type Gap = Int where 1 <= it <= 7
 type Links = List<(Gap, Link)> where it.size <= 2
-type WideRank = Int where -3 <= it <= 3
+type WiderPriority = Int where -3 <= it <= 3
 
 // An editor only follows those that were drawn before it, so there's never a circle.
-data Drawn { initial: Mod, priority: WideRank, links: Links, leaves: Bool }
+data Drawn { initial: Mod, priority: WiderPriority, links: Links, leaves: Bool }
 type Drawing = List<Drawn> where it.size <= 8
 
 fn editors_in(drawing: Drawing) -> List<Editor> {

@@ -1,6 +1,6 @@
 // One event's passage through its editors, each of which gets a turn with a deadline.
+import ./lineup { Lineup }
 import ./name { Name }
-import ./order { Lineup }
 import ./trail { AdjustError, Adjustments, FieldName, Fields, Trail }
 
 pub type Answer =
