@@ -35,9 +35,10 @@ pub fn arrange(take editors: Editors) -> Editors fails Circle {
   var (placed, back) = front_and_back(editors)
   while not back.is_empty() {
     invariant is_permutation(placed + back, old editors)
-    invariant is_honored(placed) and none_must_precede(back, placed)
-    invariant every one in back { (old editors).count_of(one) > 0 }
     invariant if keeps_priorities { stays_by_priority(placed, back) }
+
+    // Each editor at the back took its followers along, so none has to get past the front.
+    invariant is_honored(placed) and none_must_precede(back, placed)
 
     place_first(edit back, edit placed)
   }

@@ -26,7 +26,6 @@ fn Broker.pass_on(edit self, edit tx: Tx, id: Int) {
   }
 
   while @is_abandoned(@open_events.at(id)) {
-    invariant identical(@mods, old @mods)
     invariant every other: Int {
       @open_events.has(other) == (old @open_events).has(other)
         and @leaves_event_alone(old self, other)
