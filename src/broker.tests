@@ -12,10 +12,7 @@ fn join(mod: Name) {
 }
 
 fn leave(mod: Name) {
-  while shared_state.read(Bus, bus => bus.has_subscriptions(mod)) {
-    shared_state.change(Bus, (bus, tx) => bus.unsubscribe_some(edit tx, mod))
-  }
-
+  while shared_state.change(Bus, (bus, tx) => bus.unsubscribe_some(edit tx, mod)) {}
   shared_state.change(Bus, (bus, _) => bus.leave(mod))
 }
 

@@ -55,22 +55,29 @@ pub fn make_room_for(need: Need) -> Bool {
 
   match need {
     :new_work => cut_off_stuck_mods(until_percent: new_work_percent)
-    :report => {
-      size = shared_state.read(Bus, bus => bus.report_size())
-      cut_off_stuck_mods(until_percent: new_work_percent, more_bytes: size)
-        and cut_off_stuck_mods(until_percent: reply_percent, more_bytes: report_copies * size)
-    }
+    :report => make_room_for_report()
     :answer => cut_off_stuck_mods(until_percent: answer_percent)
     :reply | :nothing => true
   }
 }
 
-// Call this once a request's reply is queued. A short reply can't be refused, so while memory is
-// full, this waits for its mod to catch up, or cuts it off if it's stuck. A mod that sends requests
-// and reads no replies then harms only itself.
-pub fn pause_or_cut_off_sender(mod: Name, need: Need) {
-  if need != :reply { return }
+fn make_room_for_report() -> Bool {
+  size = shared_state.read(Bus, bus => bus.report_size())
+  if not cut_off_stuck_mods(until_percent: new_work_percent, more_bytes: size) { return false }
 
+  // An empty one takes nothing to build, so it's spared a second look at memory.
+  size == 0 or cut_off_stuck_mods(until_percent: reply_percent, more_bytes: report_copies * size)
+}
+
+// Call this once a request's reply is queued. It's inline so that the other requests don't pay for
+// a call that may wait.
+pub inline fn pause_or_cut_off_sender(mod: Name, need: Need) {
+  if need == :reply { wait_for_or_cut_off(mod) }
+}
+
+// A short reply can't be refused. So while memory is full, its mod isn't read from until it catches
+// up, and one that sends requests and reads no replies harms only itself.
+fn wait_for_or_cut_off(mod: Name) {
   while is_past(reply_percent) and is_behind(mod) {
     if is_stuck(mod) { return cut_off(mod) }
     if tasks.sleep(10ms) is not :woke { return }

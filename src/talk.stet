@@ -31,13 +31,12 @@ unique type Session { mod: Name } cleanup leave(mod)
 
 // No other task runs between these changes.
 fn unsubscribe_all(mod: Name) {
-  while shared_state.read(Bus, bus => bus.has_subscriptions(mod)) {
-    memory.change((bus, tx) => bus.unsubscribe_some(edit tx, mod))
-  }
+  while memory.change((bus, tx) => bus.unsubscribe_some(edit tx, mod)) {}
 }
 
 fn leave(mod: Name) {
-  unsubscribe_all(mod)  // This has work to do only if the Hearing's cleanup panicked.
+  // It's still in a topic only if the Hearing's cleanup panicked.
+  if shared_state.read(Bus, bus => bus.has_subscriptions(mod)) { unsubscribe_all(mod) }
   memory.change((bus, _) => bus.leave(mod))
 }
 

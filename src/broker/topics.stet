@@ -114,15 +114,17 @@ pub fn Broker.has_subscriptions(self, mod: Name) -> Bool {
   @mods.get(mod) is some(found) and not found.subscriptions.is_empty()
 }
 
-// Takes a departing mod out of as many topics as one change has room for. The events that were
-// waiting for it are left to `rescue`.
-pub fn Broker.unsubscribe_some(edit self, edit tx: Tx, mod: Name) {
+// Takes a departing mod out of as many topics as one change has room for, and returns whether it
+// has more. The events that were waiting for it are left to `rescue`.
+pub fn Broker.unsubscribe_some(edit self, edit tx: Tx, mod: Name) -> Bool {
   claim before Broker.unsubscribe(_, _, leaver, _) { leaver == mod }
 
   subscriptions = @mods.at(mod).subscriptions.keys()
   for subscription in subscriptions.first_items(topics_per_change) {
     @unsubscribe(edit tx, mod, subscription)
   }
+
+  subscriptions.size > topics_per_change
 }
 
 // Whether a mod still has the editor's subscription that it had when an event was published.
