@@ -101,6 +101,10 @@ fn take_lowest(edit waiting: Editors) -> Editors {
   claim is_permutation(waiting + result, old waiting)
   claim is_by_priority(waiting) and is_by_priority(result)
   claim none_must_precede(result, waiting)
+  claim every one in waiting {
+    one.priority > (old waiting)[(old waiting).size - 1].priority
+  }
+
   spec keeps_priorities = none_overrules(old waiting, old waiting)
   claim if keeps_priorities { none_is_higher(result, waiting) }
 
@@ -139,6 +143,7 @@ fn place_first(edit waiting: Editors, edit placed: Editors) fails Circle {
   proved require not waiting.is_empty()
     and is_honored(placed)
     and none_must_precede(waiting, placed)
+  claim if succeeds { identical(placed.last(), (old waiting).first()) }
   claim if succeeds { is_honored(placed) and none_must_precede(waiting, placed) }
   claim if succeeds { is_permutation(placed + waiting, old placed + old waiting) }
   claim every one in waiting { (old waiting).count_of(one) > 0 }
@@ -153,6 +158,7 @@ fn place_first(edit waiting: Editors, edit placed: Editors) fails Circle {
     invariant is_permutation(placed + path + waiting, old placed + old waiting)
     invariant every one in path { (old waiting).count_of(one) > 0 }
     invariant every one in waiting { (old waiting).count_of(one) > 0 }
+    invariant identical(path.first() else placed.last(), (old waiting).first())
     invariant is_honored(placed)
     invariant none_must_precede(path, placed) and none_must_precede(waiting, placed)
     invariant every i in 1..path.size { must_precede(path[i].value, path[i - 1].value) }
