@@ -1,6 +1,10 @@
 # Event Bus for Mods
 
-A game event broker. It passes each event through the mods that edit it, in an order that they declare, and then shows every observer the outcome and who changed it. It also reports mods that keep overwriting each other.
+The mods of a game often fight over the same event, such as a sword hit or a shop price. This broker has them take turns. The game publishes an event to a *topic*, such as `hit`. The broker passes it through the mods that *edit* that topic, in an order that they declare, and each may change or cancel it before a deadline. The game, and every mod that *observes* the topic, then gets the outcome, with a trail of who changed what. The broker also reports mods that keep overwriting each other.
+
+## Running it
+
+Build the broker, and start it on a port of your choice.
 
     stet build
     tmp/main --listen 127.0.0.1:7400
@@ -9,7 +13,7 @@ Nobody signs in, so listen only where you trust every client. Nothing is saved a
 
 ## A sword hit
 
-The game and its mods connect over TCP, and exchange one JSON object per line. To try it, open three connections, such as with `nc 127.0.0.1 7400`, and type the lines marked `>`.
+The game and its mods connect over TCP, and exchange one JSON object per line. To try it on a fresh broker, give each of `armor`, `sword` and `game` a connection, such as with `nc 127.0.0.1 7400`. Type what follows each `>`, and the broker sends what follows each `<`. You have 60 s to say hello on a new connection, and here 60 s to answer each turn.
 
     armor > {"type":"hello","name":"armor"}
     armor < {"type":"ok"}
@@ -33,6 +37,62 @@ The game and its mods connect over TCP, and exchange one JSON object per line. T
     armor < {"type":"ok"}
     game  < {"type":"outcome","event":1,"topic":"hit","publisher":"game","original":{"damage":10},"fields":{"damage":20},"trail":[{"editor":"sword","field":"damage","from":10,"to":20}],"turns":[{"editor":"sword","verdict":"amended"},{"editor":"armor","verdict":"passed"}]}
 
+`armor` asked to run after `sword`, so `sword` was refused when it asked for the opposite. `sword` then doubled the damage, and `armor` let that stand.
+
+## Choosing when your mod runs
+
+An editor names the mods that it must run `before` and `after`, as `armor` did. That's its *declaration*. The mods that it names needn't be there: if one editor precedes an absent mod and another follows it, they run in that order.
+
+A mod that has to run first or last, whichever other mods there are, gives a `priority`. Here `ward` joins the example on a fourth connection, to run last.
+
+    ward  > {"type":"hello","name":"ward"}
+    ward  < {"type":"ok"}
+    ward  > {"type":"subscribe","topic":"hit","role":"editor","priority":-100}
+    ward  < {"type":"subscribed","topic":"hit","editors":["sword","armor","ward"]}
+
+A priority is a whole number from -1000 to 1000, written without a point, and 0 if it's left out. Any other value is a `bad_request`, and so is any but 0 from an observer. It belongs to one mod on one topic, and goes when the editor leaves. An event that's already published keeps its order.
+
+Editors run from the highest priority to the lowest. Those of one priority go by their `before` and `after`, and then by name.
+
+**A `before` or an `after` outranks a priority,** and the editor whose priority is nearer 0 gives way, for as long as that declaration stands.
+
+1. The editors are taken by their priority's distance from 0, farthest first, and positive before negative on a tie.
+2. Each *runs at* its own priority, or else at the nearest that's no higher than any editor already taken that must precede it runs at, and no lower than any that must follow it. That includes precedence through other mods, present or absent.
+3. They're placed by the priority that they run at, then by their own, and then by name, each after those that must precede it.
+
+If `ward` has -100, `zeal` has 0, and `hud` has 0 and `"after":["ward"]`, then `hud` moves down: `zeal`, `ward`, `hud`. If `a` has 10 and `"after":["z"]`, `m` has 5 and `z` has 0, then `z` moves up: `z`, `a`, `m`.
+
+## Adjusting a number
+
+A mod that scales or shifts a number should say so, and it then isn't reported as fighting with the mods before it. Here `tax` joins the example, and takes a tenth off a price before adding 5.
+
+    tax   > {"type":"hello","name":"tax"}
+    tax   < {"type":"ok"}
+    tax   > {"type":"subscribe","topic":"sale","role":"editor"}
+    tax   < {"type":"subscribed","topic":"sale","editors":["tax"]}
+    game  > {"type":"publish","topic":"sale","fields":{"price":100},"deadline_ms":60000}
+    game  < {"type":"published","event":2}
+    tax   < {"type":"turn","event":2,"topic":"sale","publisher":"game","fields":{"price":100},"deadline_ms":60000}
+    tax   > {"type":"amend","event":2,"adjust":{"price":{"times":0.9,"plus":5}}}
+    tax   < {"type":"ok"}
+    game  < {"type":"outcome","event":2,"topic":"sale","publisher":"game","original":{"price":100},"fields":{"price":95},"trail":[{"editor":"tax","field":"price","from":100,"to":95,"by":{"times":0.9,"plus":5}}],"turns":[{"editor":"tax","verdict":"amended"}]}
+
+An adjustment has one or more of these members, which are numbers. They apply in this order, however they're written:
+
+1. `times` multiplies the field's value.
+2. `plus` is added.
+3. `places` rounds to that many decimals, with halves away from zero. It's a whole number from 0 to 9, and 6 by default.
+4. `min` replaces a result that's below it, and `max` one that's above it.
+
+The arithmetic is decimal and exact. A result is written with no exponent, no trailing zeros after the point, and no minus on zero.
+
+A change *discards* if it's a `set`, a `remove`, an adjustment whose `times` is zero, or one whose result `min` or `max` replaced. It then overwrites each earlier change to that field in the event, back to and including the last that discarded. Any other adjustment overwrites nothing. Rounding doesn't discard, even where it undoes an earlier mod's work, as `{"places":0}` does after `{"plus":0.4}`. Every adjustment rounds, so counting that would report harmless mods.
+
+A refusal names the first adjusted field that fails, and the editor may answer again within the same deadline:
+
+- **`not_a_number`** if the field is absent, or doesn't hold a JSON number.
+- Otherwise **`out_of_range`** if `min` is above `max`, or if the field's value, a member or the final result is 10^15 or more in magnitude, or has a nonzero digit beyond its 40th decimal.
+
 ## Protocol
 
 Each request gets one reply, in order. A member marked `?` may be left out.
@@ -40,12 +100,12 @@ Each request gets one reply, in order. A member marked `?` may be left out.
 | Request | Members | Reply | What it does |
 |-|-|-|-|
 | `hello` | `name` | `ok` | Names the mod. It has to come first. |
-| `subscribe` | `topic`, `role`, `before?`, `after?`, `priority?` | `subscribed` | Joins a topic as an `editor` or an `observer`. A mod can be both. An editor lists the mods that it must run before and after, and may give a [priority](#giving-a-priority). Subscribing again replaces all three. |
+| `subscribe` | `topic`, `role`, `before?`, `after?`, `priority?` | `subscribed` | Joins a topic as an `editor` or an `observer`. A mod can be both. An editor lists the mods that it must run before and after, and may give a [priority](#choosing-when-your-mod-runs). Subscribing again replaces all three. |
 | `unsubscribe` | `topic`, `role` | `ok` | Leaves it, as disconnecting does. |
 | `publish` | `topic`, `fields`, `deadline_ms?` | `published` | Starts an event. Each editor gets `deadline_ms` to answer: 1 to 60000, and 100 by default. |
 | `pass` | `event` | `ok` | Answers a turn with no change. |
 | `amend` | `event`, `set?`, `adjust?`, `remove?` | `ok` | Answers with an object of fields to set, an object of [adjustments](#adjusting-a-number), and a list of fields to remove. A field can be in only one of them. |
-| `cancel` | `event`, `reason?` | `ok` | Answers by canceling the event. Later editors don't see it. |
+| `cancel` | `event`, `reason?` | `ok` | Answers by canceling the event. Later editors don't see it, and can't undo that. |
 | `report` | | `report` | Lists the `conflicts`, most frequent first. |
 
 These messages can arrive at any time, between replies:
@@ -55,13 +115,17 @@ These messages can arrive at any time, between replies:
   - `canceled`, if it's there, has the `editor` that canceled the event, and any `reason`.
   - `trail` lists the changes. To replay one on `original`, set its `field` to `to`, or remove the field if there's no `to`. An amendment's changes are listed as `set`, then `adjust`, then `remove`, each in the order written. An adjusted change also has its adjustment, as `by`.
   - `turns` gives each editor's verdict: `passed`, `amended`, `canceled`, `late` or `left`.
-- **`conflict`** goes to both mods and to the topic's observers, the third time that an event of that topic has one mod overwrite the other's change. It has the `topic`, the `overwriter`, the `overwritten`, the number of `events` and the latest `fields`, as each entry of a report does.
+- **`conflict`** goes to both mods and to the topic's observers, the third time that an event of that topic has one mod overwrite the other's change. Canceled events don't count. It has the `topic`, the `overwriter`, the `overwritten`, the number of `events` and the latest `fields`, as each entry of a report does.
 
 A request that's **`refused`** changes nothing. Its `reason` is `circular` (with a `circle` of mods that each must precede the next), `too_late`, `not_your_turn`, `not_a_number` or `out_of_range` (with a `field`), `already_named`, or one of the limits below.
 
 A **`goodbye`** ends the connection. Its `reason` is `bad_request` (with a `detail`), `name_taken`, `line_too_long`, `timed_out`, `too_slow`, `full` or `shutting_down`.
 
 A mod that closes its connection has every whole request that reached the broker carried out first, in order, even though the replies can't be delivered. A `goodbye`, such as for a `bad_request`, still ends the connection there, and a last line with no newline isn't a request. But when a socket is closed with messages unread, the mod's own system drops whatever it hasn't sent yet. **To be sure that its requests arrived,** a mod has to read the reply to its last one before it closes, or else shut only its sending side and read to the end.
+
+## Limits
+
+Going past a limit gets a refusal or a goodbye, with this reason.
 
 | Limit | Reason |
 |-|-|
@@ -100,76 +164,39 @@ A mod is *behind* if over 64 KiB or 256 messages are waiting for it in the broke
 
 Deadlines, outcomes, a `pass` and a short `cancel` never depend on there being room. As a last resort, if what the broker really holds passes 72%, it drops the mods that are behind, from the furthest, even if they're reading.
 
-## Giving a priority
-
-A mod that has to run first or last, whichever other mods there are, gives a `priority`.
-
-    ward > {"type":"subscribe","topic":"hit","role":"editor","priority":-100}
-
-It's a whole number from -1000 to 1000, written without a point, and 0 if it's left out. Any other value is a `bad_request`, and so is any but 0 from an observer. It belongs to one mod on one topic, and goes when the editor leaves. An event that's already published keeps its order.
-
-Editors run from the highest priority to the lowest. Those of one priority go by their `before` and `after`, and then by name.
-
-**A `before` or an `after` outranks a priority,** and the editor whose priority is nearer 0 gives way, for as long as that declaration stands.
-
-1. The editors are taken by their priority's distance from 0, farthest first, and positive before negative on a tie.
-2. Each *runs at* its own priority, or else at the nearest that's no higher than any editor already taken that must precede it runs at, and no lower than any that must follow it. That includes precedence through other mods, present or absent.
-3. They're placed by the priority that they run at, then by their own, and then by name, each after those that must precede it.
-
-If `ward` has -100, `zeal` has 0, and `hud` has 0 and `"after":["ward"]`, then `hud` moves down: `zeal`, `ward`, `hud`. If `a` has 10 and `"after":["z"]`, `m` has 5 and `z` has 0, then `z` moves up: `z`, `a`, `m`.
-
-## Adjusting a number
-
-A mod that scales or shifts a number should say so, and it then isn't reported as fighting with the mods before it.
-
-    tax > {"type":"amend","event":1,"adjust":{"price":{"times":0.9,"plus":5,"min":1}}}
-
-An adjustment has one or more of these members, which are numbers. They apply in this order, however they're written:
-
-1. `times` multiplies the field's value.
-2. `plus` is added.
-3. `places` rounds to that many decimals, with halves away from zero. It's a whole number from 0 to 9, and 6 by default.
-4. `min` replaces a result that's below it, and `max` one that's above it.
-
-The arithmetic is decimal and exact. A result is written with no exponent, no trailing zeros after the point, and no minus on zero.
-
-A change *discards* if it's a `set`, a `remove`, an adjustment whose `times` is zero, or one whose result `min` or `max` replaced. It then overwrites each earlier change to that field in the event, back to and including the last that discarded. Any other adjustment overwrites nothing. Rounding doesn't discard, even where it undoes an earlier mod's work, as `{"places":0}` does after `{"plus":0.4}`. Every adjustment rounds, so counting that would report harmless mods.
-
-A refusal names the first adjusted field that fails, and the editor may answer again within the same deadline:
-
-- **`not_a_number`** if the field is absent, or doesn't hold a JSON number.
-- Otherwise **`out_of_range`** if `min` is above `max`, or if the field's value, a member or the final result is 10^15 or more in magnitude, or has a nonzero digit beyond its 40th decimal.
-
 ## What's proved, and what's tested
 
-Proved, for every input:
+Stet's prover has checked these promises for every input.
 
-- **Order.** A topic's order honors every `before` and `after` that its editors sent, even around a mod that's absent, and a new declaration neither loses nor repeats an editor. So no circle is ever accepted. A declaration is refused as circular only if there really is a circle among those editors, and the order then stays as it was.
-- **Priorities.** A `subscribe` gives an editor the priority that it sent, on that topic alone, and one that's refused as circular changes none. An event's editors run from the highest priority to the lowest, so long as no `before` or `after` among them goes against a priority. If one does, the declarations still hold, and the priority that an editor is given to run at is its own, or another editor's that's at least as far from 0. The order that results is then only tested, for that whole topic.
-- **Turns.** An event starts as it was published, with its topic's order, and moves along it one editor at a time. A `turn` is queued only for the editor whose turn it is, and shows the fields as the editors before it left them.
-- **Late answers.** The broker takes an answer as coming from the name that its connection holds, and judges it by the clock. One that's late, out of turn or after a cancel is refused, and changes no event's fields or trail. Any other is refused only for its size, for an adjustment that can't be made, or because memory is short. No outcome shows a change by an editor whose verdict isn't `amended`.
-- **What an answer does.** An amendment sets, adjusts and removes just the fields that it names, and is `passed` just if they were already so. If one of its adjustments can't be made, it changes nothing. A pass changes no field. A cancel ends the event, with its editor and reason. Nothing but an answer changes or cancels an event, and no turn is repeated or given more time.
-- **Trails.** An outcome has all of its event's changes and verdicts, and replaying its trail on its original gives exactly its fields. Each change has the editor that made it, and the value that it replaced.
-- **Adjustments.** A change's `by` is the adjustment that its editor sent for that field, and other changes have none. Its `to` is what that gives on its `from`: the exact product and sum, rounded and then capped as above. It discards just if its `times` is zero or a cap replaced its result, and any other change always does. Once its numbers have been read, an adjustment is refused just if `min` is above `max`, or its result is out of range. Reading and writing those numbers is only tested.
-- **Outcomes.** An event is never dropped without an outcome while the broker runs, and never has two. The same line is handed once to the outbox of each observer on the topic's list, and of whoever then has the publisher's name. It goes to no other.
-- **Conflicts.** An event is counted once when it settles, unless it was canceled. That adds one to each pair in which one mod overwrote the other, and to no other pair. A mod whose changes don't discard is never counted as overwriting. A mod is counted as overwritten if others discard its last change to a field. Counting finds a new conflict just when a pair reaches three, and forgets a pair only if 4096 others are remembered. Keeping the counts between events, and sending the `conflict`, are only tested.
+- **Your mod runs where it asked to.** Every `before` and `after` is honored, even around a mod that's absent, and subscribing never loses or repeats an editor. A circle is never accepted. A declaration is refused as circular only if there really is a circle, and the order and the priorities then stay as they were.
+- **Higher priorities run first,** so long as no declaration on that topic goes against a priority. If one does, the declarations still hold, and the broker always settles the priority that's farthest from 0 first. The exact order that comes of that is only tested.
+- **Editors take turns.** An event starts as it was published, and goes to its editors one at a time, in order. Each sees the fields as the editors before it left them. No turn is repeated, or given more time.
+- **A late answer changes nothing.** Nor does one that's out of turn, and no mod can answer in another's name. An answer that's in time is refused only for its size, for an adjustment that can't be made, or because memory is short.
+- **An answer does what it says, and no more.** An amendment changes just the fields that it names, or none if one of its adjustments can't be made. A pass changes nothing, and a cancel ends the event. Nothing but an answer can change or cancel an event.
+- **The trail tells the truth.** Replaying it on the original event gives exactly the outcome's fields. Each change names the editor that made it, and the value that it replaced.
+- **Adjustments are exact.** Once their numbers have been read, they're worked out, rounded, capped or refused just as this page says. The trail shows the adjustment that the editor sent.
+- **Everyone is sent the same outcome, once.** It goes to the publisher and to each observer on the topic's list, and to no other mod. No event is dropped without an outcome while the broker runs.
+- **Overwriting is counted fairly.** A mod that only builds on a number is never counted as overwriting, and one whose last change to a field is discarded by others is counted as overwritten. An event counts once for each such pair, unless it was canceled, and a pair's third makes a conflict. A pair is forgotten only if 4096 others are remembered.
 
-The proofs begin once a request has been read and parsed, and end when a message is handed to a mod's outbox, where it waits to be sent. So they don't say that every request is read, or that every message arrives. Nor do they rule out a panic, or say that anything happens soon. They trust Stet's libraries to drop the changes of a request that's refused, and to tell whether two JSON values are equal.
+The proofs begin once a request has been read and parsed, and end when a message is queued for a mod. So they don't say that every request is read, or that every message arrives. Nor do they rule out a crash, or say that anything happens soon. They trust Stet's libraries to undo a request that's refused, and to tell whether two JSON values are equal.
 
-Only tested:
+The rest is only tested.
 
-- That JSON is read and written faithfully, that each request is carried out and gets one reply with the right reason, and that an outbox's messages reach its mod whole and in order.
-- That a mod's last requests are carried out when it closes without waiting for the replies.
-- That a number's digits are read as its exact value, that just those out of range are refused, and that a result is written exactly. Also which `field` a refusal names, and the order of an amendment's changes.
-- The order among editors of one priority, and so that a topic with no priorities goes by name and declaration alone. Also which editors move when a declaration outranks a priority, that they move back when it's gone, and that the rest still go by priority.
-- Who is on a topic's list of observers, and whether an editor has left since an event was published.
-- That the timer runs, so that a late, departed or stuck mod holds nobody up past its deadline.
-- Which pair is forgotten first, which fields are remembered, and the `report`.
-- That when memory is short, deadlines still fire, every accepted event gets its outcome, and a mod that reads keeps its connection and its messages. The sizes that the broker allows for are measured estimates.
-- The limits, the goodbyes, and that a request doesn't copy the state of other mods, topics and events.
+- JSON is read and written faithfully, and so are the digits of an adjustment's numbers. Just those that are out of range are refused.
+- Each request is carried out and gets one reply, with the right reason and field, even if its mod closes without waiting. Messages arrive whole and in order.
+- Editors of one priority go by declaration and then by name. The right editors move when a declaration outranks a priority, and they move back when it's gone.
+- An amendment's changes are listed in the right order.
+- The broker keeps track of who observes a topic, and of which editors have left.
+- The timer runs, so a mod that's late, gone or stuck holds nobody up past its deadline.
+- Counts of overwriting are kept between events, with their fields, and the stalest pair is forgotten first. Each `conflict` and `report` is sent as described.
+- When memory is short, deadlines still fire, every accepted event gets its outcome, and a mod that reads keeps its connection and its messages. The sizes that the broker allows for are measured estimates.
+- The limits and the goodbyes work as described, and a request doesn't copy the state of other mods, topics and events.
 
-The tests compare every message that the broker sends with those of a plain model, src/model.tests. They also run the server on a simulated network and clock, and run the built program at its largest sizes, and with drawn mixes of mods that fill its memory.
+The tests compare every message that the broker sends with those of a plain model, src/model.tests. They also run the server on a simulated network and clock, and run the built program at its largest sizes and with its memory full. These two commands check the proofs and run the tests.
 
-The scripts in slow/ take minutes, so `stet test --scripts` leaves them out. To run one after `stet build`:
+    stet prove --thorough
+    stet test --thorough --scripts
+
+They leave out the scripts in slow/, which take minutes. You can run one of those after `stet build`.
 
     PROGRAM=tmp/main PORT=7400 stet run slow/random_mixes.stet
